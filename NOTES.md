@@ -1,0 +1,17 @@
+# Notes
+
+## Open questions about the spec
+- **What makes two announcements the same change?** The spec doesn't say, and the best guess at a
+  start often moves by a few places as values arrive. Here a change is a range of starts, which ends
+  at the observation where it gained enough support. Only a start after that range is another change.
+- **Is one wild value a change?** Here it can be. A hypothesis has to summarize every observation
+  since its start, so none can skip an outlier, and a large enough one begins a new regime.
+
+## Rules that must always hold
+1. Each hypothesis summarizes exactly the observations since its own start.
+2. The probabilities are those of Bayes' rule, apart from what pruning has discarded, and add up to 1.
+3. There are never more hypotheses than I allowed.
+4. Pruning never removes the most probable hypothesis, and I'm told how much probability it discarded.
+5. A change is announced only after it has held enough support for the whole confirmation period.
+6. No change is announced twice.
+7. A value that's refused changes nothing.

@@ -1,0 +1,36 @@
+// What a detector needs to know about one kind of observation.
+
+// How values behave within a regime, and what to expect of a regime before any have been seen.
+pub trait Model: Owned + Copy {
+  type Value: Plain
+
+  // All that the model needs to remember about one regime's values.
+  type Summary: Owned + Copy
+
+  // Returns the summary of no values.
+  empty_summary() -> Self.Summary
+
+  // Returns the summary of the same values and one more.
+  extended(summary: Self.Summary, value: Self.Value) -> Self.Summary
+
+  // Returns the natural logarithm of the probability, or the density, of the regime's next value.
+  // It has to be finite.
+  log_likelihood(self, summary: Self.Summary, value: Self.Value) -> F64
+}
+
+pub data InvalidSetting { name: Text, allowed: Text }
+
+InvalidSetting is Shown {
+  fn text(self) -> Text { "{@name} must be {@allowed}" }
+}
+
+// The models multiply and divide up to four settings and values. With these limits, the results
+// stay well inside the range of an F64.
+pub const min_scale = 1e-50
+pub const max_scale = 1e50
+
+pub type Scale = F64 where min_scale <= it <= max_scale
+
+pub fn checked_scale(name: Str, value: F64) -> Scale fails InvalidSetting {
+  Scale.of(value) else fail InvalidSetting { name, allowed: "from 1e-50 to 1e50" }
+}

@@ -2,9 +2,38 @@
 
 pub module
 
+import ./inference/beliefs { Beliefs, ExpectedGap, most_probable }
 import ./models/model
 import ./models/outcomes
 
+pub trait Model = model.Model
+
+pub type Hypothesis<Summary: Owned + Copy> = beliefs.Hypothesis<Summary>
 pub type InvalidSetting = model.InvalidSetting
 pub type Outcomes = outcomes.Outcomes
 pub type OutcomeSummary = outcomes.OutcomeSummary
+
+pub type Detector<M: Model> { beliefs: Beliefs<M> }
+
+// `expected_gap` is the number of observations that you expect between changes, on average.
+pub fn Detector.new(take model: M, expected_gap: F64) -> Detector<M> fails InvalidSetting {
+  gap = ExpectedGap.of(expected_gap)
+    else fail InvalidSetting { name: "expected_gap", allowed: "finite and more than 1" }
+
+  Detector { beliefs: Beliefs.new(model, gap) }
+}
+
+// Takes in the next value.
+pub fn Detector.observe(edit self, value: M.Value) { @beliefs.observe(value) }
+
+// Returns the number of values so far, which is also the position of the next one.
+pub fn Detector.observed(self) -> Size { @beliefs.observed }
+
+// Returns every hypothesis, the earliest start first.
+pub fn Detector.hypotheses(self) -> [Hypothesis<M.Summary>] { @beliefs.hypotheses }
+
+// Returns the most probable hypothesis, or none before the first value.
+pub fn Detector.most_likely(self) -> Hypothesis<M.Summary>? {
+  if @hypotheses().is_empty() { return none }
+  @hypotheses()[most_probable(@hypotheses())]
+}

@@ -1,0 +1,81 @@
+// The hypotheses about when the current regime began, and how each value reweighs them. This is the
+// recursion of Adams and MacKay, "Bayesian Online Changepoint Detection" (2007), except that a
+// hypothesis is made when its first value arrives, so that none is ever empty.
+
+import ../models/model { Model }
+
+// The mean number of observations in a regime. At 1, no regime could outlast its first value.
+pub type ExpectedGap = F64 where 1.0 < it <= F64.max_value()
+
+// One value can make a hypothesis less likely than the smallest F64, and later values can bring it
+// back. So probabilities are kept as logarithms.
+type LogProbability = F64 where it.is_finite()
+
+// The hypothesis that the current regime's first observation was number `start`, counting from 0.
+pub type Hypothesis<Summary: Owned + Copy> {
+  pub readonly start: Size,
+  pub readonly summary: Summary,
+  log_probability: LogProbability,
+}
+
+pub fn Hypothesis.probability(self) -> F64 { @log_probability.exp() }
+
+pub type Beliefs<M: Model> {
+  pub readonly model: M,
+  expected_gap: ExpectedGap,
+  pub readonly observed: Size = 0,
+
+  // These are in order of their starts.
+  pub readonly hypotheses: List<Hypothesis<M.Summary>> = [],
+}
+
+pub fn Beliefs.new(take model: M, expected_gap: ExpectedGap) -> Beliefs<M> {
+  Beliefs { model, expected_gap }
+}
+
+// Returns the chance that the next value begins a regime. The first value always does.
+fn Beliefs.hazard(self) -> F64 {
+  if @observed == 0 { 1.0 } else { 1.0 / @expected_gap }
+}
+
+// Reweighs each hypothesis by how well it predicted the value, and adds one that starts with it.
+pub fn Beliefs.observe(edit self, value: M.Value) {
+  hazard = @hazard()
+  log_survival = (-hazard).log1p()
+  for edit hypothesis in @hypotheses {
+    hypothesis.log_probability += log_survival + @model.log_likelihood(hypothesis.summary, value)
+    hypothesis.summary = M.extended(hypothesis.summary, value)
+  }
+
+  @hypotheses.push(Hypothesis {
+    start: @observed,
+    summary: M.extended(M.empty_summary(), value),
+    log_probability: hazard.ln() + @model.log_likelihood(M.empty_summary(), value),
+  })
+
+  @observed += 1
+  normalize(edit @hypotheses)
+}
+
+// Scales the probabilities so that they add up to 1.
+fn normalize<Summary: Owned + Copy>(edit hypotheses: List<Hypothesis<Summary>>) {
+  peak = hypotheses[most_probable(hypotheses)].log_probability
+  log_total = hypotheses.sum(each => (each.log_probability - peak).exp()).ln()
+
+  // The peak is taken off by itself, since it may be so large that log_total would be lost in it.
+  for edit each in hypotheses {
+    each.log_probability = (each.log_probability - peak) - log_total
+  }
+}
+
+// Returns the position of the most probable hypothesis. In a tie, that's the earliest.
+pub fn most_probable<Summary: Owned + Copy>(hypotheses: [Hypothesis<Summary>]) -> Size {
+  require not hypotheses.is_empty()
+
+  var best = 0
+  for at, each in hypotheses {
+    if each.log_probability > hypotheses[best].log_probability { best = at }
+  }
+
+  best
+}

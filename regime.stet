@@ -3,6 +3,7 @@
 pub module
 
 import ./inference/beliefs { Beliefs, ExpectedGap, most_probable }
+import ./models/measurements
 import ./models/model
 import ./models/outcomes
 
@@ -10,8 +11,17 @@ pub trait Model = model.Model
 
 pub type Hypothesis<Summary: Owned + Copy> = beliefs.Hypothesis<Summary>
 pub type InvalidSetting = model.InvalidSetting
+pub type Measurements = measurements.Measurements
+pub type MeasurementSummary = measurements.MeasurementSummary
 pub type Outcomes = outcomes.Outcomes
 pub type OutcomeSummary = outcomes.OutcomeSummary
+
+// The model can't describe the value, which would have been observation number `position`.
+pub data InvalidValue { position: Int }
+
+InvalidValue is Shown {
+  fn text(self) -> Text { "observation {@position} is outside the model's range" }
+}
 
 pub type Detector<M: Model> { beliefs: Beliefs<M> }
 
@@ -24,7 +34,13 @@ pub fn Detector.new(take model: M, expected_gap: F64) -> Detector<M> fails Inval
 }
 
 // Takes in the next value.
-pub fn Detector.observe(edit self, value: M.Value) { @beliefs.observe(value) }
+pub fn Detector.observe(edit self, value: M.Value) fails InvalidValue {
+  claim fails == not M.accepts(value)
+  claim if fails { identical(self, old self) }
+
+  if not M.accepts(value) { fail InvalidValue { position: @observed() } }
+  @beliefs.observe(value)
+}
 
 // Returns the number of values so far, which is also the position of the next one.
 pub fn Detector.observed(self) -> Size { @beliefs.observed }

@@ -17,3 +17,12 @@ test "the expected gap has to be finite and more than 1" {
   gap = each(1.0, 0.0, -5.0, F64.infinity(), F64.nan())
   expect Detector.new(Outcomes(), gap) fails InvalidSetting { name: "expected_gap", .. }
 }
+
+test "a measurement that isn't a usable number is refused, and changes nothing" {
+  var detector = Detector.new(Measurements(0.0, 10.0, 1.0), 100.0)
+  detector.observe(1.0)
+  before = detector
+  bad = each(F64.nan(), F64.infinity(), -F64.infinity(), 1.1e50, -1.1e50)
+  expect detector.observe(bad) fails InvalidValue { position: 1 }
+  expect detector == before
+}

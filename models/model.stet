@@ -7,6 +7,9 @@ pub trait Model: Owned + Copy {
   // All that the model needs to remember about one regime's values.
   type Summary: Owned + Copy
 
+  // Returns false for a value that the model can't describe. The other members never get one.
+  accepts(value: Self.Value) -> Bool
+
   // Returns the summary of no values.
   empty_summary() -> Self.Summary
 

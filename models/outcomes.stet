@@ -28,6 +28,8 @@ pub Outcomes is Model {
   Value = Bool
   Summary = OutcomeSummary
 
+  fn accepts(_value: Bool) -> Bool { true }
+
   fn empty_summary() -> OutcomeSummary { OutcomeSummary { size: 0, yes_count: 0 } }
 
   fn extended(summary: OutcomeSummary, value: Bool) -> OutcomeSummary {

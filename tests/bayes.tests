@@ -2,7 +2,8 @@
 // regimes. That shares neither the recursion nor the summaries, since it scores a whole regime at
 // once by the textbook formula for its evidence.
 
-import regime { Detector, Outcomes }
+import math { tau }
+import regime { Detector, Measurements, Outcomes }
 
 // Returns the joint probability of the values and each start of the last regime.
 fn joint_by_start<T: Plain>(values: [T], gap: F64, evidence: fn([T]) -> F64) -> List<F64> {
@@ -46,4 +47,20 @@ test "outcomes follow Bayes' rule" (values: Short<Bool>) {
   expect_bayes(Outcomes(0.25, weight: 6.0), values, run => {
     beta(1.5 + F64(run.count(x => x)), 4.5 + F64(run.count(x => not x))) / beta(1.5, 4.5)
   })
+}
+
+// In Murphy's "Conjugate Bayesian analysis of the Gaussian distribution" (2007), this is equation
+// 95, with a prior of μ = 3, κ = (2 / 8)^2, α = 2 and β = 2^2.
+fn normal_evidence(run: [F64]) -> F64 {
+  n = F64(run.size)
+  kappa = 0.0625 + n
+  alpha = 2.0 + n / 2.0
+  squares = run.sum(x => x * x) + 0.0625 * 9.0 - (0.0625 * 3.0 + run.sum()).powi(2) / kappa
+  alpha.gamma() * 16.0 / (4.0 + squares / 2.0).pow(alpha) * (0.0625 / kappa).sqrt()
+    / tau.pow(n / 2.0)
+}
+
+test "measurements follow Bayes' rule" (values: Short<i8>) {
+  model = Measurements(typical: 3.0, spread: 8.0, noise: 2.0)
+  expect_bayes(model, values.map(x => F64(x) / 4.0), normal_evidence)
 }

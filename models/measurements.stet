@@ -1,0 +1,87 @@
+// Measurements: each regime is normal, with a mean and a variance of its own. The prior is
+// normal-inverse-gamma, so the next value follows Student's t.
+
+import math { pi }
+import ./model { InvalidSetting, Model, Scale, checked_scale, max_scale }
+import ./stirling { stirling_error }
+
+// The shape of the prior on a regime's variance. It makes the guess at the noise worth four
+// observations, which data soon outweighs. At 1 or less, a prediction would have no finite
+// variance.
+const prior_shape = 2.0
+
+type Level = F64 where -max_scale <= it <= max_scale
+
+pub type Measurements { typical: Level, spread: Scale, noise: Scale }
+
+// `squared_deviations` is the sum of each value's squared distance from the mean.
+pub data MeasurementSummary { size: Size, mean: F64, squared_deviations: F64 }
+
+// A new regime's mean is expected to be about `typical`, give or take `spread`, and its values to
+// be that mean, give or take `noise`. Both are standard deviations, and rough guesses will do.
+pub fn Measurements.new(typical: F64, spread: F64, noise: F64) -> Measurements
+    fails InvalidSetting {
+  level = Level.of(typical)
+    else fail InvalidSetting { name: "typical", allowed: "from -1e50 to 1e50" }
+
+  Measurements {
+    typical: level,
+    spread: checked_scale("spread", spread),
+    noise: checked_scale("noise", noise),
+  }
+}
+
+// With v degrees of freedom and scale s, `shape` is v / 2 and `width` is v * s^2.
+type StudentT { center: F64, width: F64, shape: F64 }
+
+fn Measurements.next_value(self, summary: MeasurementSummary) -> StudentT {
+  size = F64(summary.size)
+  prior_weight = (@noise / @spread) * (@noise / @spread)
+  weight = prior_weight + size
+  prior_share = prior_weight / weight
+  offset = @typical - summary.mean
+  prior_squares = 2.0 * (prior_shape - 1.0) * @noise * @noise
+  squares = prior_squares + summary.squared_deviations + prior_share * size * offset * offset
+
+  StudentT {
+    center: summary.mean + prior_share * offset,
+    width: squares * (1.0 + 1.0 / weight),
+    shape: prior_shape + size / 2.0,
+  }
+}
+
+fn StudentT.log_density(self, value: F64) -> F64 {
+  // This is ln(Γ(shape + 1/2) / Γ(shape) / √shape).
+  correction = stirling_error(@shape + 0.5) - stirling_error(@shape)
+  log_gamma_ratio = @shape * (0.5 / @shape).log1p() - 0.5 + correction
+
+  distance = value - @center
+  log_peak = log_gamma_ratio + 0.5 * (@shape / (pi * @width)).ln()
+  log_peak - (@shape + 0.5) * (distance * distance / @width).log1p()
+}
+
+pub Measurements is Model {
+  Value = F64
+  Summary = MeasurementSummary
+
+  fn accepts(value: F64) -> Bool { -max_scale <= value <= max_scale }
+
+  fn empty_summary() -> MeasurementSummary {
+    MeasurementSummary { size: 0, mean: 0.0, squared_deviations: 0.0 }
+  }
+
+  // This is Welford's method. A sum of squares would lose the noise on a large mean.
+  fn extended(summary: MeasurementSummary, value: F64) -> MeasurementSummary {
+    distance = value - summary.mean
+    step = distance / (F64(summary.size) + 1.0)
+    MeasurementSummary {
+      size: summary.size + 1,
+      mean: summary.mean + step,
+      squared_deviations: summary.squared_deviations + distance * step * F64(summary.size),
+    }
+  }
+
+  fn log_likelihood(self, summary: MeasurementSummary, value: F64) -> F64 {
+    @next_value(summary).log_density(value)
+  }
+}

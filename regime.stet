@@ -3,12 +3,15 @@
 pub module
 
 import ./inference/beliefs { Beliefs, ExpectedGap, most_probable }
+import ./models/counts
 import ./models/measurements
 import ./models/model
 import ./models/outcomes
 
 pub trait Model = model.Model
 
+pub type Counts = counts.Counts
+pub type CountSummary = counts.CountSummary
 pub type Hypothesis<Summary: Owned + Copy> = beliefs.Hypothesis<Summary>
 pub type InvalidSetting = model.InvalidSetting
 pub type Measurements = measurements.Measurements

@@ -26,3 +26,11 @@ test "a measurement that isn't a usable number is refused, and changes nothing" 
   expect detector.observe(bad) fails InvalidValue { position: 1 }
   expect detector == before
 }
+
+test "a negative count is refused, and changes nothing" {
+  var detector = Detector.new(Counts(5.0), 100.0)
+  detector.observe(0)
+  before = detector
+  expect detector.observe(-1) fails InvalidValue { position: 1 }
+  expect detector == before
+}

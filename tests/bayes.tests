@@ -3,7 +3,7 @@
 // once by the textbook formula for its evidence.
 
 import math { tau }
-import regime { Detector, Measurements, Outcomes }
+import regime { Counts, Detector, Measurements, Outcomes }
 
 // Returns the joint probability of the values and each start of the last regime.
 fn joint_by_start<T: Plain>(values: [T], gap: F64, evidence: fn([T]) -> F64) -> List<F64> {
@@ -63,4 +63,18 @@ fn normal_evidence(run: [F64]) -> F64 {
 test "measurements follow Bayes' rule" (values: Short<i8>) {
   model = Measurements(typical: 3.0, spread: 8.0, noise: 2.0)
   expect_bayes(model, values.map(x => F64(x) / 4.0), normal_evidence)
+}
+
+// The prior is a gamma distribution with shape 4 and rate 2 / 3, so its mean is 6 and its standard
+// deviation is 3.
+fn poisson_evidence(run: [Int]) -> F64 {
+  shape = 4.0 + F64(run.sum())
+  rate = 2.0 / 3.0
+  var evidence = rate.powi(4) / 6.0 * shape.gamma() / (rate + F64(run.size)).pow(shape)
+  for count in run { evidence /= F64(count + 1).gamma() }
+  evidence
+}
+
+test "counts follow Bayes' rule" (values: Short<u8>) {
+  expect_bayes(Counts(6.0, spread: 3.0), values.map(x => Int(x) % 20), poisson_evidence)
 }

@@ -15,3 +15,6 @@
 5. A change is announced only after it has held enough support for the whole confirmation period.
 6. No change is announced twice.
 7. A value that's refused changes nothing.
+
+## Other rules
+- Pruning removes the least probable hypothesis outside the newest quarter. In a tie, the earlier start counts as more probable.

@@ -7,6 +7,8 @@ import ../models/model { Model }
 // The mean number of observations in a regime. At 1, no regime could outlast its first value.
 pub type ExpectedGap = F64 where 1.0 < it <= F64.max_value()
 
+pub type Capacity = Int where it >= 1
+
 // One value can make a hypothesis less likely than the smallest F64, and later values can bring it
 // back. So probabilities are kept as logarithms.
 type LogProbability = F64 where it.is_finite()
@@ -23,14 +25,15 @@ pub fn Hypothesis.probability(self) -> F64 { @log_probability.exp() }
 pub type Beliefs<M: Model> {
   pub readonly model: M,
   expected_gap: ExpectedGap,
+  pub readonly capacity: Capacity,
   pub readonly observed: Size = 0,
 
   // These are in order of their starts.
   pub readonly hypotheses: List<Hypothesis<M.Summary>> = [],
 }
 
-pub fn Beliefs.new(take model: M, expected_gap: ExpectedGap) -> Beliefs<M> {
-  Beliefs { model, expected_gap }
+pub fn Beliefs.new(take model: M, expected_gap: ExpectedGap, capacity: Capacity) -> Beliefs<M> {
+  Beliefs { model, expected_gap, capacity }
 }
 
 // Returns the chance that the next value begins a regime. The first value always does.
@@ -39,7 +42,8 @@ fn Beliefs.hazard(self) -> F64 {
 }
 
 // Reweighs each hypothesis by how well it predicted the value, and adds one that starts with it.
-pub fn Beliefs.observe(edit self, value: M.Value) {
+// Returns the probability that was discarded to make room.
+pub fn Beliefs.observe(edit self, value: M.Value) -> F64 {
   hazard = @hazard()
   log_survival = (-hazard).log1p()
   for edit hypothesis in @hypotheses {
@@ -55,6 +59,27 @@ pub fn Beliefs.observe(edit self, value: M.Value) {
 
   @observed += 1
   normalize(edit @hypotheses)
+  if @hypotheses.size <= @capacity { return 0.0 }
+
+  dropped = @hypotheses.remove(least_useful(@hypotheses))
+  normalize(edit @hypotheses)
+  dropped.probability()
+}
+
+// Returns the position of the hypothesis to prune, which is the least probable outside the newest
+// quarter. In a tie, that's the latest.
+//
+// A new hypothesis is improbable until it has seen a few values. If it had to compete at once, the
+// many near-equal guesses at an old change could hold every place, and hide the next change.
+fn least_useful<Summary: Owned + Copy>(hypotheses: [Hypothesis<Summary>]) -> Size {
+  require hypotheses.size >= 2
+
+  var worst = 0
+  for at in 1..hypotheses.size - hypotheses.size / 4 {
+    if hypotheses[at].log_probability <= hypotheses[worst].log_probability { worst = at }
+  }
+
+  worst
 }
 
 // Scales the probabilities so that they add up to 1.

@@ -3,6 +3,7 @@
 pub module
 
 import ./inference/beliefs { Beliefs, Capacity, ExpectedGap, most_probable }
+import ./inference/confirmation { Confirmer, Guess, MinSupport, Period }
 import ./models/counts
 import ./models/measurements
 import ./models/model
@@ -10,6 +11,7 @@ import ./models/outcomes
 
 pub trait Model = model.Model
 
+pub type Change = confirmation.Change
 pub type Counts = counts.Counts
 pub type CountSummary = counts.CountSummary
 pub type Hypothesis<Summary: Owned + Copy> = beliefs.Hypothesis<Summary>
@@ -28,12 +30,17 @@ InvalidValue is Shown {
 
 // What one observation did.
 pub data Update {
+  // The change that this observation confirmed. No other update reports it.
+  change: Change?,
+
   // The probability of the hypothesis that was pruned, or 0 if none was.
   discarded: F64,
 }
 
 pub type Detector<M: Model> {
   beliefs: Beliefs<M>,
+  confirmer: Confirmer,
+  pub readonly last_change: Change? = none,
 
   // The sum of every update's `discarded`. On a long stream it can pass 1.
   pub readonly total_discarded: F64 = 0.0,
@@ -41,15 +48,28 @@ pub type Detector<M: Model> {
 
 // `expected_gap` is the number of observations that you expect between changes, on average.
 // `max_hypotheses` bounds the memory, and the work for each value.
-pub fn Detector.new(take model: M, expected_gap: F64, max_hypotheses: Int = 200) -> Detector<M>
-    fails InvalidSetting {
+// A change is announced once its probability has been at least `min_support` for
+// `confirmation_period` observations in a row.
+pub fn Detector.new(
+  take model: M,
+  expected_gap: F64,
+  max_hypotheses: Int = 200,
+  min_support: F64 = 0.9,
+  confirmation_period: Int = 5,
+) -> Detector<M> fails InvalidSetting {
   gap = ExpectedGap.of(expected_gap)
     else fail InvalidSetting { name: "expected_gap", allowed: "finite and more than 1" }
 
   capacity = Capacity.of(max_hypotheses)
     else fail InvalidSetting { name: "max_hypotheses", allowed: "at least 1" }
 
-  Detector { beliefs: Beliefs.new(model, gap, capacity) }
+  support = MinSupport.of(min_support)
+    else fail InvalidSetting { name: "min_support", allowed: "at least 0.5 and less than 1" }
+
+  period = Period.of(confirmation_period)
+    else fail InvalidSetting { name: "confirmation_period", allowed: "at least 1" }
+
+  Detector { beliefs: Beliefs.new(model, gap, capacity), confirmer: Confirmer.new(support, period) }
 }
 
 // Takes in the next value.
@@ -60,7 +80,13 @@ pub fn Detector.observe(edit self, value: M.Value) -> ignorable Update fails Inv
   if not M.accepts(value) { fail InvalidValue { position: @observed() } }
   discarded = @beliefs.observe(value)
   @total_discarded += discarded
-  Update { discarded }
+  change = @confirmer.observe(guesses(@beliefs.hypotheses))
+  if change is not none { @last_change = change }
+  Update { change, discarded }
+}
+
+fn guesses<Summary: Owned + Copy>(hypotheses: [Hypothesis<Summary>]) -> List<Guess> {
+  hypotheses.map(each => Guess { start: each.start, probability: each.probability() })
 }
 
 // Returns the number of values so far, which is also the position of the next one.

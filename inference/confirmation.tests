@@ -1,0 +1,58 @@
+// Each item of the script is one observation's guesses, as pairs of a start and a probability. Ten
+// observations with no sign of a change come first, so the script begins at position 10.
+fn announced(period: Period, script: [List<(Size, F64)>]) -> List<Change> {
+  var confirmer = Confirmer.new(0.75, period)
+  for _ in 0..10 {
+    expect confirmer.observe([Guess { start: 0, probability: 1.0 }]) is none
+  }
+
+  var changes = List<Change>()
+  for pairs in script {
+    guesses = pairs.map(((start, probability)) => Guess { start, probability })
+    if confirmer.observe(guesses) is some(change) { changes.push(change) }
+  }
+
+  changes
+}
+
+fn timeline(period: Period, starts: [Size]) -> List<(Size, Size)> {
+  script = starts.map(start => [(start, 1.0)].list())
+  announced(period, script).map(change => (change.start, change.confirmed_at))
+}
+
+test "a change is announced on the last observation of its period, and only then" {
+  expect timeline(3, [8, 8]).is_empty()
+  expect timeline(3, [8, 8, 8, 8, 8, 8, 8]) == [(8, 12)]
+  expect timeline(1, [10, 10, 12]) == [(10, 10), (12, 12)]
+}
+
+test "a lapse in support starts the period again" {
+  expect timeline(3, [8, 8, 0, 8, 8, 8]) == [(8, 15)]
+}
+
+test "a newer change doesn't inherit the time that an older one has held" {
+  expect timeline(3, [8, 8, 12, 12, 12]) == [(12, 14)]
+}
+
+test "a start that wanders is still one change" {
+  expect timeline(2, [8, 7, 9, 9, 10, 10, 3, 3]) == [(7, 11)]
+}
+
+test "a change that fades and comes back isn't announced again" {
+  expect timeline(2, [8, 8, 0, 0, 0, 8, 8, 8]) == [(8, 11)]
+}
+
+test "a change that began while the last was being confirmed is announced too" {
+  expect timeline(3, [8, 8, 8, 11, 11, 11]) == [(8, 12), (11, 15)]
+}
+
+test "neighboring starts pool their support, and exactly enough is enough" {
+  expect announced(1, [[(0, 0.25), (7, 0.25), (8, 0.375), (9, 0.125)]]) == [
+    Change { start: 8, support: 0.75, earliest_start: 1, supported_since: 10, confirmed_at: 10 },
+  ]
+  expect announced(1, [[(0, 0.26), (7, 0.25), (8, 0.49)]]).is_empty()
+}
+
+test "of two equal starts, the earlier is announced" {
+  expect announced(1, [[(7, 0.5), (8, 0.5)]])[0].start == 7
+}

@@ -3,6 +3,7 @@
 pub module
 
 import ./inference/beliefs { Beliefs, Capacity, ExpectedGap, most_probable }
+import ./inference/blend
 import ./inference/confirmation { Confirmer, Guess, MinSupport, Period }
 import ./models/counts
 import ./models/measurements
@@ -20,6 +21,7 @@ pub type Measurements = measurements.Measurements
 pub type MeasurementSummary = measurements.MeasurementSummary
 pub type Outcomes = outcomes.Outcomes
 pub type OutcomeSummary = outcomes.OutcomeSummary
+pub type Prediction = model.Prediction
 
 // The model can't describe the value, which would have been observation number `position`.
 pub data InvalidValue { position: Int }
@@ -99,4 +101,21 @@ pub fn Detector.hypotheses(self) -> [Hypothesis<M.Summary>] { @beliefs.hypothese
 pub fn Detector.most_likely(self) -> Hypothesis<M.Summary>? {
   if @hypotheses().is_empty() { return none }
   @hypotheses()[most_probable(@hypotheses())]
+}
+
+// Predicts the next value, by blending every hypothesis with the chance that a new regime begins.
+pub fn Detector.predict(self) -> Prediction { blend.predict(@beliefs, @beliefs.hazard()) }
+
+// Predicts the next value supposing that the current regime goes on, so its mean is the best
+// estimate of the current level. Returns none before the first value.
+pub fn Detector.predict_if_unchanged(self) -> Prediction? {
+  if @observed() == 0 { return none }
+  blend.predict(@beliefs, 0.0)
+}
+
+// Returns the natural logarithm of the probability that the next value is this one, or for a
+// measurement, of its density. It's the same blend as in `predict`.
+pub fn Detector.log_likelihood(self, value: M.Value) -> F64 fails InvalidValue {
+  if not M.accepts(value) { fail InvalidValue { position: @observed() } }
+  blend.log_likelihood(@beliefs, value)
 }

@@ -17,7 +17,7 @@ type LogProbability = F64 where it.is_finite()
 pub type Hypothesis<Summary: Owned + Copy> {
   pub readonly start: Size,
   pub readonly summary: Summary,
-  log_probability: LogProbability,
+  pub readonly log_probability: LogProbability,
 }
 
 pub fn Hypothesis.probability(self) -> F64 { @log_probability.exp() }
@@ -37,7 +37,7 @@ pub fn Beliefs.new(take model: M, expected_gap: ExpectedGap, capacity: Capacity)
 }
 
 // Returns the chance that the next value begins a regime. The first value always does.
-fn Beliefs.hazard(self) -> F64 {
+pub fn Beliefs.hazard(self) -> F64 {
   if @observed == 0 { 1.0 } else { 1.0 / @expected_gap }
 }
 

@@ -2,7 +2,7 @@
 // negative binomial.
 
 import math { tau }
-import ./model { InvalidSetting, Model, Scale, checked_scale }
+import ./model { InvalidSetting, Model, Prediction, Scale, checked_scale }
 import ./stirling { stirling_error }
 
 pub type Counts { typical: Scale, spread: Scale }
@@ -65,5 +65,11 @@ pub Counts is Model {
 
   fn log_likelihood(self, summary: CountSummary, value: Int) -> F64 {
     @rate(summary).log_probability(F64(value))
+  }
+
+  fn predict(self, summary: CountSummary) -> Prediction {
+    rate = @rate(summary)
+    mean = rate.events / rate.periods
+    Prediction { mean, variance: mean + mean / rate.periods }
   }
 }

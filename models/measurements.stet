@@ -2,7 +2,7 @@
 // normal-inverse-gamma, so the next value follows Student's t.
 
 import math { pi }
-import ./model { InvalidSetting, Model, Scale, checked_scale, max_scale }
+import ./model { InvalidSetting, Model, Prediction, Scale, checked_scale, max_scale }
 import ./stirling { stirling_error }
 
 // The shape of the prior on a regime's variance. It makes the guess at the noise worth four
@@ -83,5 +83,10 @@ pub Measurements is Model {
 
   fn log_likelihood(self, summary: MeasurementSummary, value: F64) -> F64 {
     @next_value(summary).log_density(value)
+  }
+
+  fn predict(self, summary: MeasurementSummary) -> Prediction {
+    next = @next_value(summary)
+    Prediction { mean: next.center, variance: next.width / (2.0 * next.shape - 2.0) }
   }
 }

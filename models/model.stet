@@ -19,7 +19,15 @@ pub trait Model: Owned + Copy {
   // Returns the natural logarithm of the probability, or the density, of the regime's next value.
   // It has to be finite.
   log_likelihood(self, summary: Self.Summary, value: Self.Value) -> F64
+
+  // Predicts the regime's next value.
+  predict(self, summary: Self.Summary) -> Prediction
 }
+
+// For yes-or-no outcomes, a yes counts as 1 and a no as 0, so `mean` is the chance of a yes.
+pub data Prediction { mean: F64, variance: F64 }
+
+pub fn Prediction.standard_deviation(self) -> F64 { @variance.sqrt() }
 
 pub data InvalidSetting { name: Text, allowed: Text }
 

@@ -1,6 +1,6 @@
 // Yes-or-no outcomes: Bernoulli trials, with a beta prior on each regime's chance of a yes.
 
-import ./model { InvalidSetting, Model, Scale, checked_scale, min_scale }
+import ./model { InvalidSetting, Model, Prediction, Scale, checked_scale, min_scale }
 
 type Chance = F64 where min_scale <= it < 1.0
 
@@ -38,5 +38,10 @@ pub Outcomes is Model {
 
   fn log_likelihood(self, summary: OutcomeSummary, value: Bool) -> F64 {
     @chance_of(summary, value).ln()
+  }
+
+  fn predict(self, summary: OutcomeSummary) -> Prediction {
+    yes = @chance_of(summary, true)
+    Prediction { mean: yes, variance: yes * @chance_of(summary, false) }
   }
 }

@@ -27,10 +27,12 @@ fn joint_by_start<T: Plain>(values: [T], gap: F64, evidence: fn([T]) -> F64) -> 
 
 fn expect_bayes<M: regime.Model>(take model: M, values: [M.Value], evidence: fn([M.Value]) -> F64) {
   gap = each(1.5, 20.0)
-  var detector = Detector.new(model, gap)
+  var detector = Detector.new(model, gap), log_evidence = 0.0
   for at, value in values {
+    log_evidence += detector.log_likelihood(value)
     detector.observe(value)
     joint = joint_by_start(values[..at + 1], gap, evidence)
+    expect log_evidence.is_near(joint.sum().ln(), 1e-10)
     expect detector.hypotheses().size == joint.size
     for start, hypothesis in detector.hypotheses() {
       expect hypothesis.start == start

@@ -103,6 +103,40 @@ pub fn Detector.most_likely(self) -> Hypothesis<M.Summary>? {
   @hypotheses()[most_probable(@hypotheses())]
 }
 
+// Returns up to `count` hypotheses, the most probable first.
+pub fn Detector.likely_starts(self, count: Size) -> List<Hypothesis<M.Summary>> {
+  var ranked = @hypotheses().sorted_by(each => -each.log_probability)
+  ranked.truncate(count)
+  ranked
+}
+
+// Returns the probability that the current regime has lasted for at least `length` observations.
+pub fn Detector.chance_lasted(self, length: Size) -> F64 {
+  if length == 0 { return 1.0 }
+  if length > @observed() { return 0.0 }
+
+  var lasted = 0.0, total = 0.0
+  for each in @hypotheses() {
+    total += each.probability()
+    if each.start <= @observed() - length { lasted += each.probability() }
+  }
+
+  // The total is 1 only within rounding. Dividing by it makes a certainty exactly 1.
+  lasted / total
+}
+
+// Returns how many of the latest values still describe the present: the greatest length that the
+// current regime has lasted with at least this probability. It's 0 before the first value.
+pub fn Detector.relevant_past(self, confidence: F64 = 0.9) -> Size {
+  require 0.0 < confidence <= 1.0
+
+  // The chance grows as the start gets later, and reaches 1 at the last hypothesis.
+  doubtful =
+    @hypotheses().partition_point(each => { @chance_lasted(@observed() - each.start) < confidence })
+
+  if @observed() == 0 { 0 } else { @observed() - @hypotheses()[doubtful].start }
+}
+
 // Predicts the next value, by blending every hypothesis with the chance that a new regime begins.
 pub fn Detector.predict(self) -> Prediction { blend.predict(@beliefs, @beliefs.hazard()) }
 

@@ -34,3 +34,45 @@ test "a negative count is refused, and changes nothing" {
   expect detector.observe(-1) fails InvalidValue { position: 1 }
   expect detector == before
 }
+
+fn after(values: [Bool], max_hypotheses: Int) -> Detector<Outcomes> {
+  var detector = Detector.new(Outcomes(), 10.0, max_hypotheses)
+  for value in values { detector.observe(value) }
+  detector
+}
+
+test "likely starts are the most probable ones, in order" (values: List<Bool>) {
+  detector = after(values, 8)
+  count = each(0, 1, 3, 100)
+  likely = detector.likely_starts(count)
+  ranked = detector.hypotheses().map(each => each.log_probability).sorted().reversed()
+  expect likely.map(each => each.log_probability) == ranked.first_items(count)
+  expect likely.all(each => detector.hypotheses().has(each))
+  expect count == 0 or likely.first() == detector.most_likely()
+}
+
+test "the chance of a length adds up the hypotheses that are that long" (values: List<Bool>) {
+  detector = after(values, 8)
+  expect detector.chance_lasted(0) == 1.0
+  for length in 1..=values.size + 1 {
+    long_enough = detector.hypotheses().filter(each => each.summary.size >= length)
+    expect detector.chance_lasted(length)
+      .is_near(long_enough.sum(each => each.probability()), 1e-12)
+  }
+}
+
+test "the relevant past is the longest that's likely enough" (values: List<Bool>) {
+  detector = after(values, each(1, 8, 200))
+  confidence = each(1e-9, 0.5, 0.9, 1.0)
+  length = detector.relevant_past(confidence)
+  expect detector.chance_lasted(length) >= confidence
+  expect detector.chance_lasted(length + 1) < confidence
+}
+
+test "the relevant past shrinks at a change, and then grows again" {
+  var detector = Detector.new(Measurements(0.0, 50.0, 1.0), 1000.0)
+  for at in 0..80 {
+    detector.observe(F64(at % 3) + if at < 50 { 0.0 } else { 30.0 })
+    expect detector.relevant_past() == if at < 50 { at + 1 } else { at - 49 }
+  }
+}

@@ -1,0 +1,46 @@
+// Whatever a detector accepts, it must go on giving usable answers. These use the ends of every
+// range, where an overflow or a NaN would show.
+
+import regime { Counts, Detector, Measurements, Model, Outcomes }
+
+type Pick = Int where 0 <= it <= 4
+type Picks = List<Pick> where it.size <= 12
+
+fn expect_usable<M: Model>(take model: M, values: [M.Value], gap_pick: Pick, capacity: Int) {
+  gap = [1.0 + F64.epsilon(), 2.0, 100.0, 1e18, F64.max_value()][gap_pick]
+  var detector = Detector.new(model, gap, capacity, min_support: 0.5, confirmation_period: 1)
+  var last_start = 0
+  for value in values {
+    expect detector.log_likelihood(value).is_finite()
+    update = detector.observe(value)
+    expect 0.0 <= update.discarded <= 0.5 + 1e-12
+    expect detector.hypotheses().sum(each => each.probability()).is_near(1.0, 1e-12)
+    expect 1 <= detector.relevant_past(1.0) <= detector.observed()
+
+    prediction = detector.predict()
+    expect prediction.mean.is_finite() and prediction.standard_deviation().is_finite()
+    if update.change is some(change) {
+      expect change.start > last_start
+      last_start = change.start
+    }
+  }
+}
+
+const scales = [1e-50, 1e-9, 1.0, 1e9, 1e50]
+const levels = [0.0, 5e-324, 1.0, 1e50, -1e50]
+
+test "extreme measurements" (picks: Picks, typical: Pick, gap: Pick) {
+  model = Measurements(levels[typical], each(1e-50, 1e50), each(1e-50, 1.0, 1e50))
+  expect_usable(model, picks.map(pick => levels[pick]), gap, each(1, 5))
+}
+
+test "extreme counts" (picks: Picks, typical: Pick, gap: Pick) {
+  counts = [0, 1, 1000, 1 << 53, Int.max_value()]
+  model = Counts(scales[typical], each(1e-50, 1.0, 1e50))
+  expect_usable(model, picks.map(pick => counts[pick]), gap, each(1, 5))
+}
+
+test "extreme outcomes" (picks: Picks, weight: Pick, gap: Pick) {
+  model = Outcomes(each(1e-50, 0.5, 1.0 - F64.epsilon()), scales[weight])
+  expect_usable(model, picks.map(pick => pick % 2 == 0), gap, each(1, 5))
+}

@@ -18,13 +18,18 @@ test "the expected gap has to be finite and more than 1" {
   expect Detector.new(Outcomes(), gap) fails InvalidSetting { name: "expected_gap", .. }
 }
 
+// A Detector has no ==, because of its proof-only history.
+fn state<M: Model>(detector: Detector<M>) -> (Size, List<Hypothesis<M.Summary>>, Change?, F64) {
+  (detector.observed(), detector.hypotheses(), detector.last_change, detector.total_discarded)
+}
+
 test "a measurement that isn't a usable number is refused, and changes nothing" {
   var detector = Detector.new(Measurements(0.0, 10.0, 1.0), 100.0)
   detector.observe(1.0)
   before = detector
   bad = each(F64.nan(), F64.infinity(), -F64.infinity(), 1.1e50, -1.1e50)
   expect detector.observe(bad) fails InvalidValue { position: 1 }
-  expect detector == before
+  expect state(detector) == state(before)
 }
 
 test "a negative count is refused, and changes nothing" {
@@ -32,7 +37,7 @@ test "a negative count is refused, and changes nothing" {
   detector.observe(0)
   before = detector
   expect detector.observe(-1) fails InvalidValue { position: 1 }
-  expect detector == before
+  expect state(detector) == state(before)
 }
 
 fn after(values: [Bool], max_hypotheses: Int) -> Detector<Outcomes> {

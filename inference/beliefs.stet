@@ -22,6 +22,13 @@ pub type Hypothesis<Summary: Owned + Copy> {
 
 pub fn Hypothesis.probability(self) -> F64 { @log_probability.exp() }
 
+spec fn is_same_guess<Summary: Owned + Copy>(
+  a: Hypothesis<Summary>,
+  b: Hypothesis<Summary>,
+) -> Bool {
+  a.start == b.start and identical(a.summary, b.summary)
+}
+
 pub type Beliefs<M: Model> {
   pub readonly model: M,
   expected_gap: ExpectedGap,
@@ -30,7 +37,16 @@ pub type Beliefs<M: Model> {
 
   // These are in order of their starts.
   pub readonly hypotheses: List<Hypothesis<M.Summary>> = [],
+
+  // Every value so far. Only proofs see this, so it takes no memory.
+  pub readonly history: ProofOnly<List<M.Value>> = proof_only([]),
 }
+  claim @history.size == @observed
+  claim @hypotheses.size == min(@observed, @capacity)
+  claim every i in 0..@hypotheses.size, j in 0..i { @hypotheses[j].start < @hypotheses[i].start }
+  claim every each in @hypotheses {
+    each.start < @observed and M.summarizes(each.summary, @history[each.start..])
+  }
 
 pub fn Beliefs.new(take model: M, expected_gap: ExpectedGap, capacity: Capacity) -> Beliefs<M> {
   Beliefs { model, expected_gap, capacity }
@@ -41,28 +57,55 @@ pub fn Beliefs.hazard(self) -> F64 {
   if @observed == 0 { 1.0 } else { 1.0 / @expected_gap }
 }
 
-// Reweighs each hypothesis by how well it predicted the value, and adds one that starts with it.
-// Returns the probability that was discarded to make room.
+// Takes in a value, and returns the probability that was discarded to make room.
 pub fn Beliefs.observe(edit self, value: M.Value) -> F64 {
-  hazard = @hazard()
-  log_survival = (-hazard).log1p()
-  for edit hypothesis in @hypotheses {
-    hypothesis.log_probability += log_survival + @model.log_likelihood(hypothesis.summary, value)
-    hypothesis.summary = M.extended(hypothesis.summary, value)
+  claim identical(@history, old @history + [value])
+
+  var hypotheses = @reweighed(value)
+  discarded = prune(edit hypotheses, @capacity)
+  @hypotheses = hypotheses
+  @observed += 1
+  @history = proof_only(@history + [value])
+  discarded
+}
+
+// Reweighs each hypothesis by how well it predicted the value, and adds one that starts with it.
+pub fn Beliefs.reweighed(self, value: M.Value) -> List<Hypothesis<M.Summary>> {
+  claim result.size == @hypotheses.size + 1
+  claim result[@hypotheses.size].start == @observed
+  claim every at, each in @hypotheses { result[at].start == each.start }
+  claim every each in result {
+    M.summarizes(each.summary, (@history + [value])[each.start..])
   }
 
-  @hypotheses.push(Hypothesis {
+  hazard = @hazard()
+  log_survival = (-hazard).log1p()
+  var hypotheses = @hypotheses.map(each => Hypothesis {
+    start: each.start,
+    summary: M.extended(each.summary, value),
+    log_probability: each.log_probability
+      + log_survival
+      + @model.log_likelihood(each.summary, value),
+  })
+
+  hypotheses.push(Hypothesis {
     start: @observed,
     summary: M.extended(M.empty_summary(), value),
     log_probability: hazard.ln() + @model.log_likelihood(M.empty_summary(), value),
   })
 
-  @observed += 1
-  normalize(edit @hypotheses)
-  if @hypotheses.size <= @capacity { return 0.0 }
+  normalize(edit hypotheses)
+  hypotheses
+}
 
-  dropped = @hypotheses.remove(least_useful(@hypotheses))
-  normalize(edit @hypotheses)
+// Drops one hypothesis if there are too many, and returns the probability that it had.
+fn prune<Summary: Owned + Copy>(
+  edit hypotheses: List<Hypothesis<Summary>>,
+  capacity: Capacity,
+) -> F64 {
+  if hypotheses.size <= capacity { return 0.0 }
+  dropped = hypotheses.remove(least_useful(hypotheses))
+  normalize(edit hypotheses)
   dropped.probability()
 }
 
@@ -84,6 +127,9 @@ fn least_useful<Summary: Owned + Copy>(hypotheses: [Hypothesis<Summary>]) -> Siz
 
 // Scales the probabilities so that they add up to 1.
 fn normalize<Summary: Owned + Copy>(edit hypotheses: List<Hypothesis<Summary>>) {
+  claim hypotheses.size == old hypotheses.size
+  claim every at, each in hypotheses { is_same_guess(each, (old hypotheses)[at]) }
+
   peak = hypotheses[most_probable(hypotheses)].log_probability
   log_total = hypotheses.sum(each => (each.log_probability - peak).exp()).ln()
 

@@ -57,6 +57,10 @@ pub Counts is Model {
 
   fn accepts(value: Int) -> Bool { value >= 0 }
 
+  spec fn summarizes(summary: CountSummary, values: [Int]) -> Bool {
+    summary.size == values.size and summary.total == values.sum()
+  }
+
   fn empty_summary() -> CountSummary { CountSummary { size: 0, total: 0 } }
 
   fn extended(summary: CountSummary, value: Int) -> CountSummary {

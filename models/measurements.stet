@@ -60,11 +60,26 @@ fn StudentT.log_density(self, value: F64) -> F64 {
   log_peak - (@shape + 0.5) * (distance * distance / @width).log1p()
 }
 
+// The mean and the squared deviations, rounded as they are when the values are taken in order.
+// A proof's list can be longer than any real stream, and then they're NaN.
+spec fn welford(values: [F64]) -> (F64, F64) {
+  last = values.last() else return (0.0, 0.0)
+  earlier = if values.size <= Int.max_value() { F64(values.size - 1) } else { F64.nan() }
+  (mean, squares) = welford(values[..values.size - 1])
+  step = (last - mean) / (earlier + 1.0)
+  (mean + step, squares + (last - mean) * step * earlier)
+}
+
 pub Measurements is Model {
   Value = F64
   Summary = MeasurementSummary
 
   fn accepts(value: F64) -> Bool { -max_scale <= value <= max_scale }
+
+  spec fn summarizes(summary: MeasurementSummary, values: [F64]) -> Bool {
+    summary.size == values.size
+      and identical((summary.mean, summary.squared_deviations), welford(values))
+  }
 
   fn empty_summary() -> MeasurementSummary {
     MeasurementSummary { size: 0, mean: 0.0, squared_deviations: 0.0 }

@@ -10,6 +10,9 @@ pub trait Model: Owned + Copy {
   // Returns false for a value that the model can't describe. The other members never get one.
   accepts(value: Self.Value) -> Bool
 
+  // Says what it means for a summary to be of exactly these values. Only proofs use it.
+  spec summarizes(summary: Self.Summary, values: [Self.Value]) -> Bool
+
   // Returns the summary of no values.
   empty_summary() -> Self.Summary
 

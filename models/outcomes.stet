@@ -30,6 +30,10 @@ pub Outcomes is Model {
 
   fn accepts(_value: Bool) -> Bool { true }
 
+  spec fn summarizes(summary: OutcomeSummary, values: [Bool]) -> Bool {
+    summary.size == values.size and summary.yes_count == values.count(is_yes => is_yes)
+  }
+
   fn empty_summary() -> OutcomeSummary { OutcomeSummary { size: 0, yes_count: 0 } }
 
   fn extended(summary: OutcomeSummary, value: Bool) -> OutcomeSummary {

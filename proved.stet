@@ -1,0 +1,26 @@
+// This file is only here for its proofs. Generic code is proved for the types that it's given, so
+// this gives it each of the package's models.
+
+import ./regime { Counts, Detector, Measurements, Outcomes, Update }
+
+pub fn new_for_measurements(model: Measurements, gap: F64) -> Detector<Measurements> {
+  Detector.new(model, gap)
+}
+
+pub fn new_for_counts(model: Counts, gap: F64) -> Detector<Counts> { Detector.new(model, gap) }
+
+pub fn new_for_outcomes(model: Outcomes, gap: F64) -> Detector<Outcomes> {
+  Detector.new(model, gap)
+}
+
+pub fn observe_measurement(edit detector: Detector<Measurements>, value: F64) -> Update {
+  detector.observe(value)
+}
+
+pub fn observe_count(edit detector: Detector<Counts>, value: Int) -> Update {
+  detector.observe(value)
+}
+
+pub fn observe_outcome(edit detector: Detector<Outcomes>, value: Bool) -> Update {
+  detector.observe(value)
+}

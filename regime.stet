@@ -78,6 +78,13 @@ pub fn Detector.new(
 pub fn Detector.observe(edit self, value: M.Value) -> ignorable Update fails InvalidValue {
   claim fails == not M.accepts(value)
   claim if fails { identical(self, old self) }
+  claim if succeeds {
+    unpruned = (old @beliefs).reweighed(value)
+    identical(@beliefs.history, old @beliefs.history + [value])
+      and beliefs.keeps_the_best(unpruned, @beliefs.hypotheses)
+      and beliefs.reports_the_loss(unpruned, @beliefs.hypotheses, result.discarded)
+      and identical(@total_discarded, old @total_discarded + result.discarded)
+  }
 
   if not M.accepts(value) { fail InvalidValue { position: @observed() } }
   discarded = @beliefs.observe(value)

@@ -60,6 +60,8 @@ pub fn Beliefs.hazard(self) -> F64 {
 // Takes in a value, and returns the probability that was discarded to make room.
 pub fn Beliefs.observe(edit self, value: M.Value) -> F64 {
   claim identical(@history, old @history + [value])
+  claim keeps_the_best((old self).reweighed(value), @hypotheses)
+  claim reports_the_loss((old self).reweighed(value), @hypotheses, result)
 
   var hypotheses = @reweighed(value)
   discarded = prune(edit hypotheses, @capacity)
@@ -98,11 +100,53 @@ pub fn Beliefs.reweighed(self, value: M.Value) -> List<Hypothesis<M.Summary>> {
   hypotheses
 }
 
+// The most probable hypothesis is still there. Of several that tie, the earliest is.
+pub spec fn keeps_the_best<Summary: Owned + Copy>(
+  before: [Hypothesis<Summary>],
+  after: [Hypothesis<Summary>],
+) -> Bool {
+  every at, best in before {
+    if is_most_probable(before, at) {
+      any kept in after { is_same_guess(kept, best) }
+    }
+  }
+}
+
+pub spec fn is_most_probable<Summary: Owned + Copy>(
+  hypotheses: [Hypothesis<Summary>],
+  at: Int,
+) -> Bool {
+  0 <= at < hypotheses.size and every other, each in hypotheses {
+    if other < at {
+      each.log_probability < hypotheses[at].log_probability
+    } else {
+      each.log_probability <= hypotheses[at].log_probability
+    }
+  }
+}
+
+// Either nothing changed and 0 is reported, or just one hypothesis is gone and its probability is.
+pub spec fn reports_the_loss<Summary: Owned + Copy>(
+  before: [Hypothesis<Summary>],
+  after: [Hypothesis<Summary>],
+  reported: F64,
+) -> Bool {
+  if after.size == before.size { return identical(after, before) and reported == 0.0 }
+  after.size == before.size - 1 and any gone in 0..before.size {
+    identical(reported, before[gone].probability()) and every at, kept in after {
+      is_same_guess(kept, before[if at < gone { at } else { at + 1 }])
+    }
+  }
+}
+
 // Drops one hypothesis if there are too many, and returns the probability that it had.
 fn prune<Summary: Owned + Copy>(
   edit hypotheses: List<Hypothesis<Summary>>,
   capacity: Capacity,
 ) -> F64 {
+  claim keeps_the_best(old hypotheses, hypotheses)
+  claim reports_the_loss(old hypotheses, hypotheses, result)
+
   if hypotheses.size <= capacity { return 0.0 }
   dropped = hypotheses.remove(least_useful(hypotheses))
   normalize(edit hypotheses)
@@ -117,8 +161,13 @@ fn prune<Summary: Owned + Copy>(
 fn least_useful<Summary: Owned + Copy>(hypotheses: [Hypothesis<Summary>]) -> Size {
   require hypotheses.size >= 2
 
+  claim result < hypotheses.size and not is_most_probable(hypotheses, result)
+
   var worst = 0
   for at in 1..hypotheses.size - hypotheses.size / 4 {
+    invariant worst < at and hypotheses[worst].log_probability <= hypotheses[0].log_probability
+    invariant worst > 0 or at == 1 or hypotheses[0].log_probability < hypotheses[1].log_probability
+
     if hypotheses[at].log_probability <= hypotheses[worst].log_probability { worst = at }
   }
 
@@ -142,6 +191,8 @@ fn normalize<Summary: Owned + Copy>(edit hypotheses: List<Hypothesis<Summary>>) 
 // Returns the position of the most probable hypothesis. In a tie, that's the earliest.
 pub fn most_probable<Summary: Owned + Copy>(hypotheses: [Hypothesis<Summary>]) -> Size {
   require not hypotheses.is_empty()
+
+  claim is_most_probable(hypotheses, result)
 
   var best = 0
   for at, each in hypotheses {

@@ -47,6 +47,7 @@ pub type Detector<M: Model> {
   // The sum of every update's `discarded`. On a long stream it can pass 1.
   pub readonly total_discarded: F64 = 0.0,
 }
+  claim @confirmer.observed == @beliefs.observed
 
 // `expected_gap` is the number of observations that you expect between changes, on average.
 // `max_hypotheses` bounds the memory, and the work for each value.
@@ -59,6 +60,13 @@ pub fn Detector.new(
   min_support: F64 = 0.9,
   confirmation_period: Int = 5,
 ) -> Detector<M> fails InvalidSetting {
+  claim if succeeds {
+    result.beliefs.observed == 0
+      and result.beliefs.capacity == max_hypotheses
+      and result.confirmer.min_support == min_support
+      and result.confirmer.period == confirmation_period
+  }
+
   gap = ExpectedGap.of(expected_gap)
     else fail InvalidSetting { name: "expected_gap", allowed: "finite and more than 1" }
 
@@ -84,6 +92,19 @@ pub fn Detector.observe(edit self, value: M.Value) -> ignorable Update fails Inv
       and beliefs.keeps_the_best(unpruned, @beliefs.hypotheses)
       and beliefs.reports_the_loss(unpruned, @beliefs.hypotheses, result.discarded)
       and identical(@total_discarded, old @total_discarded + result.discarded)
+  }
+
+  // The confirmer judges the real probabilities, and the caller hears of just what it announces.
+  claim if succeeds {
+    identical(@confirmer.history, old @confirmer.history + [guesses(@beliefs.hypotheses)])
+      and identical(
+        @confirmer.announced,
+        if result.change is some(change) {
+          old @confirmer.announced + [change]
+        } else {
+          old @confirmer.announced
+        },
+      )
   }
 
   if not M.accepts(value) { fail InvalidValue { position: @observed() } }

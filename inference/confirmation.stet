@@ -36,7 +36,34 @@ pub type Confirmer {
 
   // This is none unless a change is waiting to be confirmed.
   supported_since: Size? = none,
+
+  // The guesses after each observation, and every announcement. Only proofs see these.
+  pub readonly history: ProofOnly<List<List<Guess>>> = proof_only([]),
+  pub readonly announced: ProofOnly<List<Change>> = proof_only([]),
 }
+  claim @history.size == @observed and @earliest_start >= 1
+  claim if @supported_since is some(since) {
+    since < @observed < since + @period and every at in since..@observed {
+      total_between(@history[at], @earliest_start, since) >= @min_support
+    }
+  }
+
+  // Each announced change had enough support at every observation of a whole period.
+  claim every change in @announced {
+    change.supported_since + @period - 1 == change.confirmed_at < @observed
+      and every at in change.supported_since..=change.confirmed_at {
+        total_between(@history[at], change.earliest_start, change.supported_since) >= @min_support
+      }
+  }
+
+  // No start counts toward two announcements, and none is announced twice.
+  claim every change in @announced {
+    1 <= change.earliest_start <= change.start <= change.supported_since < @earliest_start
+  }
+  claim every i in 0..@announced.size, j in 0..i {
+    @announced[j].supported_since < @announced[i].earliest_start
+      and @announced[j].start < @announced[i].start
+  }
 
 pub fn Confirmer.new(min_support: MinSupport, period: Period) -> Confirmer {
   Confirmer { min_support, period }
@@ -45,11 +72,30 @@ pub fn Confirmer.new(min_support: MinSupport, period: Period) -> Confirmer {
 // Takes the guesses as they stand after one more observation, and returns the change that this
 // confirms, if any.
 pub fn Confirmer.observe(edit self, guesses: [Guess]) -> Change? {
+  claim identical(@history, old @history + [guesses])
+  claim identical(
+    @announced,
+    if result is some(change) { old @announced + [change] } else { old @announced },
+  )
+  claim if result is some(change) { change.confirmed_at == old @observed }
+
+  // A change that has support is never ignored: it's announced, or it waits with its time intact.
+  claim if total_between(guesses, old @earliest_start, old @observed) >= @min_support {
+    result is not none or @supported_since is not none
+  }
+
+  claim if old @supported_since is some(since)
+      and total_between(guesses, old @earliest_start, since) >= @min_support {
+    if @observed == since + @period { result is not none } else { @supported_since == since }
+  }
+
   now = @observed
   @observed += 1
-  @supported_since = if @supported_since is some(since) and @is_supported(guesses, since) {
+  @history = proof_only(@history + [guesses])
+  @supported_since = if @supported_since is some(since)
+      and support(guesses, @earliest_start, since) >= @min_support {
     since
-  } else if @is_supported(guesses, now) {
+  } else if support(guesses, @earliest_start, now) >= @min_support {
     now
   } else {
     none
@@ -68,24 +114,33 @@ pub fn Confirmer.observe(edit self, guesses: [Guess]) -> Change? {
 
   @earliest_start = since + 1
   @supported_since = none
+  @announced = proof_only(@announced + [change])
   change
-}
-
-fn Confirmer.is_supported(self, guesses: [Guess], last: Int) -> Bool {
-  support(guesses, @earliest_start, last) >= @min_support
 }
 
 // Returns the probability that the regime began from `first` to `last`, inclusive.
 fn support(guesses: [Guess], first: Int, last: Int) -> F64 {
+  claim identical(result, total_between(guesses, first, last))
+
   var total = 0.0
-  for guess in guesses {
+  for at, guess in guesses {
+    invariant identical(total, total_between(guesses[..at], first, last))
+
     if first <= guess.start <= last { total += guess.probability }
   }
 
   total
 }
 
+spec fn total_between(guesses: [Guess], first: Int, last: Int) -> F64 {
+  guess = guesses.last() else return 0.0
+  rest = total_between(guesses[..guesses.size - 1], first, last)
+  if first <= guess.start <= last { rest + guess.probability } else { rest }
+}
+
 fn best_start(guesses: [Guess], first: Int, last: Int) -> Size {
+  claim first <= result <= last
+
   in_range = guesses.filter(guess => first <= guess.start <= last)
   best = in_range.max_by(guess => guess.probability) else panic("a range with support has a guess")
   best.start

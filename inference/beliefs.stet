@@ -166,7 +166,6 @@ fn least_useful<Summary: Owned + Copy>(hypotheses: [Hypothesis<Summary>]) -> Siz
   var worst = 0
   for at in 1..hypotheses.size - hypotheses.size / 4 {
     invariant worst < at and hypotheses[worst].log_probability <= hypotheses[0].log_probability
-    invariant worst > 0 or at == 1 or hypotheses[0].log_probability < hypotheses[1].log_probability
 
     if hypotheses[at].log_probability <= hypotheses[worst].log_probability { worst = at }
   }

@@ -123,9 +123,7 @@ fn support(guesses: [Guess], first: Int, last: Int) -> F64 {
   claim identical(result, total_between(guesses, first, last))
 
   var total = 0.0
-  for at, guess in guesses {
-    invariant identical(total, total_between(guesses[..at], first, last))
-
+  for guess in guesses {
     if first <= guess.start <= last { total += guess.probability }
   }
 

@@ -1,5 +1,5 @@
 // This file is only here for its proofs. Generic code is proved for the types that it's given, so
-// this gives it each of the package's models.
+// this gives it each of the package's models, and says which values each of them takes.
 
 import ./regime { Counts, Detector, Measurements, Outcomes, Update }
 
@@ -14,13 +14,19 @@ pub fn new_for_outcomes(model: Outcomes, gap: F64) -> Detector<Outcomes> {
 }
 
 pub fn observe_measurement(edit detector: Detector<Measurements>, value: F64) -> Update {
+  claim succeeds == (-1e50 <= value <= 1e50)
+
   detector.observe(value)
 }
 
 pub fn observe_count(edit detector: Detector<Counts>, value: Int) -> Update {
+  claim succeeds == (value >= 0)
+
   detector.observe(value)
 }
 
 pub fn observe_outcome(edit detector: Detector<Outcomes>, value: Bool) -> Update {
+  claim succeeds
+
   detector.observe(value)
 }

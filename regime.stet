@@ -86,11 +86,13 @@ pub fn Detector.new(
 pub fn Detector.observe(edit self, value: M.Value) -> ignorable Update fails InvalidValue {
   claim fails == not M.accepts(value)
   claim if fails { identical(self, old self) }
+  claim @beliefs.capacity == old @beliefs.capacity and @confirmer.period == old @confirmer.period
+  claim @confirmer.min_support == old @confirmer.min_support
   claim if succeeds {
     unpruned = (old @beliefs).reweighed(value)
     identical(@beliefs.history, old @beliefs.history + [value])
-      and beliefs.keeps_the_best(unpruned, @beliefs.hypotheses)
-      and beliefs.reports_the_loss(unpruned, @beliefs.hypotheses, result.discarded)
+      and beliefs.keeps_the_best(unpruned, @hypotheses())
+      and beliefs.reports_the_loss(unpruned, @hypotheses(), result.discarded)
       and identical(@total_discarded, old @total_discarded + result.discarded)
   }
 
@@ -116,6 +118,11 @@ pub fn Detector.observe(edit self, value: M.Value) -> ignorable Update fails Inv
 }
 
 fn guesses<Summary: Owned + Copy>(hypotheses: [Hypothesis<Summary>]) -> List<Guess> {
+  claim result.size == hypotheses.size
+  claim every at, each in hypotheses {
+    result[at].start == each.start and identical(result[at].probability, each.probability())
+  }
+
   hypotheses.map(each => Guess { start: each.start, probability: each.probability() })
 }
 

@@ -66,6 +66,8 @@ pub type Confirmer {
   }
 
 pub fn Confirmer.new(min_support: MinSupport, period: Period) -> Confirmer {
+  claim result.earliest_start == 1
+
   Confirmer { min_support, period }
 }
 
@@ -78,6 +80,10 @@ pub fn Confirmer.observe(edit self, guesses: [Guess]) -> Change? {
     if result is some(change) { old @announced + [change] } else { old @announced },
   )
   claim if result is some(change) { change.confirmed_at == old @observed }
+
+  // The ranges leave no gaps, so every start can count toward some change.
+  claim @earliest_start
+    == if result is some(change) { change.supported_since + 1 } else { old @earliest_start }
 
   // A change that has support is never ignored: it's announced, or it waits with its time intact.
   claim if total_between(guesses, old @earliest_start, old @observed) >= @min_support {

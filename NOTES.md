@@ -18,3 +18,8 @@
 
 ## Other rules
 - Pruning removes the least probable hypothesis outside the newest quarter. In a tie, the earlier start counts as more probable.
+- The first regime, which begins at observation 0, is never announced as a change.
+- The observation where a change gains its support is the first of its confirmation period. A lapse starts the period again.
+- Support is judged after pruning and rescaling. An announcement is never withdrawn or corrected.
+- A `spread`, a `noise`, a `weight` and a count's `typical` are from 1e-50 to 1e50, so that no product overflows. `expected_gap` is finite and more than 1.
+- A confidence for `relevant_past` is more than 0 and at most 1. Any other is the caller's bug, and panics.

@@ -92,6 +92,7 @@ pub fn Detector.observe(edit self, value: M.Value) -> ignorable Update fails Inv
     unpruned = (old @beliefs).reweighed(value)
     identical(@beliefs.history, old @beliefs.history + [value])
       and beliefs.keeps_the_best(unpruned, @hypotheses())
+      and beliefs.drops_only_the_least_useful(unpruned, @hypotheses())
       and beliefs.reports_the_loss(unpruned, @hypotheses(), result.discarded)
       and identical(@total_discarded, old @total_discarded + result.discarded)
   }

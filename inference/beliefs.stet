@@ -61,6 +61,7 @@ pub fn Beliefs.hazard(self) -> F64 {
 pub fn Beliefs.observe(edit self, value: M.Value) -> F64 {
   claim identical(@history, old @history + [value])
   claim keeps_the_best((old self).reweighed(value), @hypotheses)
+  claim drops_only_the_least_useful((old self).reweighed(value), @hypotheses)
   claim reports_the_loss((old self).reweighed(value), @hypotheses, result)
 
   var hypotheses = @reweighed(value)
@@ -125,6 +126,30 @@ pub spec fn is_most_probable<Summary: Owned + Copy>(
   }
 }
 
+// Every hypothesis is still there, except perhaps the least useful.
+pub spec fn drops_only_the_least_useful<Summary: Owned + Copy>(
+  before: [Hypothesis<Summary>],
+  after: [Hypothesis<Summary>],
+) -> Bool {
+  every at, each in before {
+    is_least_useful(before, at) or any kept in after { is_same_guess(kept, each) }
+  }
+}
+
+// It's the least probable outside the newest quarter. Of several that tie, it's the latest.
+spec fn is_least_useful<Summary: Owned + Copy>(hypotheses: [Hypothesis<Summary>], at: Int) -> Bool {
+  at >= 0 and not is_in_newest_quarter(at, hypotheses.size) and every other, each in hypotheses {
+    is_in_newest_quarter(other, hypotheses.size)
+      or if other > at {
+        each.log_probability > hypotheses[at].log_probability
+      } else {
+        each.log_probability >= hypotheses[at].log_probability
+      }
+  }
+}
+
+spec fn is_in_newest_quarter(at: Int, count: Int) -> Bool { 4 * at >= 3 * count }
+
 // Either nothing changed and 0 is reported, or just one hypothesis is gone and its probability is.
 pub spec fn reports_the_loss<Summary: Owned + Copy>(
   before: [Hypothesis<Summary>],
@@ -145,6 +170,7 @@ fn prune<Summary: Owned + Copy>(
   capacity: Capacity,
 ) -> F64 {
   claim keeps_the_best(old hypotheses, hypotheses)
+  claim drops_only_the_least_useful(old hypotheses, hypotheses)
   claim reports_the_loss(old hypotheses, hypotheses, result)
 
   if hypotheses.size <= capacity { return 0.0 }
@@ -162,10 +188,18 @@ fn least_useful<Summary: Owned + Copy>(hypotheses: [Hypothesis<Summary>]) -> Siz
   require hypotheses.size >= 2
 
   claim result < hypotheses.size and not is_most_probable(hypotheses, result)
+  claim is_least_useful(hypotheses, result)
 
   var worst = 0
   for at in 1..hypotheses.size - hypotheses.size / 4 {
     invariant worst < at and hypotheses[worst].log_probability <= hypotheses[0].log_probability
+    invariant every other in 0..at {
+      if other > worst {
+        hypotheses[other].log_probability > hypotheses[worst].log_probability
+      } else {
+        hypotheses[other].log_probability >= hypotheses[worst].log_probability
+      }
+    }
 
     if hypotheses[at].log_probability <= hypotheses[worst].log_probability { worst = at }
   }

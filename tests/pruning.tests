@@ -1,5 +1,6 @@
 import random
 import regime { Detector, Outcomes }
+import ./blind { Blind }
 
 type Capacity = Int where 1 <= it <= 9
 type Guess { start: Int, probability: F64 }
@@ -19,10 +20,15 @@ fn reweighed(guesses: [Guess], values: [Bool], gap: F64) -> List<Guess> {
   next.map(guess => Guess { ..guess, probability: guess.probability / total })
 }
 
-test "pruning keeps the best, reports what it drops, and rescales the rest" (
-  values: List<Bool>,
-  capacity: Capacity,
-) {
+// Returns the starts that pruning may drop. There's only one unless guesses tie, and then it's up
+// to rounding, which isn't the same here as in the detector.
+fn least_useful(guesses: [Guess]) -> List<Int> {
+  older = guesses.first_items(guesses.size - guesses.size / 4)
+  least = older.map(guess => guess.probability).min() else panic("there's always a new guess")
+  older.filter(guess => guess.probability <= least * (1.0 + 1e-12)).map(guess => guess.start)
+}
+
+fn expect_plain_pruning(values: [Bool], capacity: Int) {
   gap = each(2.0, 30.0)
   var detector = Detector.new(Outcomes(), gap, capacity)
   var guesses = List<Guess>(), total_discarded = 0.0
@@ -31,6 +37,9 @@ test "pruning keeps the best, reports what it drops, and rescales the rest" (
     update = detector.observe(value)
     kept = unpruned.filter(guess => detector.hypotheses().any(each => each.start == guess.start))
     expect detector.hypotheses().size == kept.size and kept.size == min(at + 1, capacity)
+    for dropped in unpruned.filter(guess => not kept.has(guess)) {
+      expect least_useful(unpruned).has(dropped.start)
+    }
 
     best = unpruned.map(guess => guess.probability).max() else panic("there's always a new guess")
     expect kept.any(guess => guess.probability.is_near(best, 1e-12))
@@ -48,6 +57,35 @@ test "pruning keeps the best, reports what it drops, and rescales the rest" (
       expect hypothesis.summary.yes_count == since.count(is_yes => is_yes)
     }
   }
+}
+
+test "pruning drops the least useful, keeps the best, reports the loss, and rescales the rest" (
+  values: List<Bool>,
+  capacity: Capacity,
+) {
+  expect_plain_pruning(values, capacity)
+}
+
+test "pruning agrees with the plain version on a longer stream, with more room" {
+  var rng = random.new(7), values = List<Bool>()
+  for at in 0..150 {
+    values.push(rng.chance(if at / 50 == 1 { 0.9 } else { 0.2 }))
+  }
+
+  expect_plain_pruning(values, each(11, 12, 40))
+}
+
+test "of two that are equally improbable, the later start is dropped" {
+  var detector = Detector.new(Blind {}, 2.0, max_hypotheses: 2)
+  for _ in 0..2 { detector.observe(true) }
+  expect detector.observe(true).discarded.is_near(0.25, 1e-15)
+  expect detector.hypotheses().map(each => each.start) == [0, 2]
+}
+
+test "with room for one, a tie keeps the earlier start" {
+  var detector = Detector.new(Blind {}, 2.0, max_hypotheses: 1)
+  for _ in 0..5 { detector.observe(true) }
+  expect detector.hypotheses().map(each => each.start) == [0]
 }
 
 // With these seeds, always pruning the least probable hypothesis misses the second change by

@@ -56,6 +56,22 @@ pub type Confirmer {
       }
   }
 
+  // It reports the support that its range had when it was confirmed, and the best start in it then.
+  claim every change in @announced {
+    identical(
+      change.support,
+      total_between(@history[change.confirmed_at], change.earliest_start, change.supported_since),
+    )
+  }
+  claim every change in @announced {
+    is_best_start(
+      @history[change.confirmed_at],
+      change.earliest_start,
+      change.supported_since,
+      change.start,
+    )
+  }
+
   // No start counts toward two announcements, and none is announced twice.
   claim every change in @announced {
     1 <= change.earliest_start <= change.start <= change.supported_since < @earliest_start
@@ -80,8 +96,10 @@ pub fn Confirmer.observe(edit self, guesses: [Guess]) -> Change? {
     if result is some(change) { old @announced + [change] } else { old @announced },
   )
   claim if result is some(change) { change.confirmed_at == old @observed }
+  claim if result is some(change) { change.support >= @min_support }
 
   // The ranges leave no gaps, so every start can count toward some change.
+  claim if result is some(change) { change.earliest_start == old @earliest_start }
   claim @earliest_start
     == if result is some(change) { change.supported_since + 1 } else { old @earliest_start }
 
@@ -144,8 +162,18 @@ spec fn total_between(guesses: [Guess], first: Int, last: Int) -> F64 {
 
 fn best_start(guesses: [Guess], first: Int, last: Int) -> Size {
   claim first <= result <= last
+  claim is_best_start(guesses, first, last, result)
 
   in_range = guesses.filter(guess => first <= guess.start <= last)
   best = in_range.max_by(guess => guess.probability) else panic("a range with support has a guess")
   best.start
+}
+
+// There's a guess at this start, and none from `first` to `last` is more probable.
+spec fn is_best_start(guesses: [Guess], first: Int, last: Int, start: Int) -> Bool {
+  any best in guesses {
+    best.start == start and every guess in guesses {
+      if first <= guess.start <= last { not (guess.probability > best.probability) }
+    }
+  }
 }

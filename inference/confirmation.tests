@@ -56,3 +56,26 @@ test "neighboring starts pool their support, and exactly enough is enough" {
 test "of two equal starts, the earlier is announced" {
   expect announced(1, [[(7, 0.5), (8, 0.5)]])[0].start == 7
 }
+
+test "a change's support and start come from its own range, as they stand when it's confirmed" {
+  first: List<(Size, F64)> = [(7, 0.625), (8, 0.375)]
+  confirming: List<(Size, F64)> = [(0, 0.0625), (7, 0.25), (8, 0.5625), (11, 0.125)]
+  expect announced(2, [first, confirming]) == [
+    Change { start: 8, support: 0.8125, earliest_start: 1, supported_since: 10, confirmed_at: 11 },
+  ]
+}
+
+test "a start just past the range isn't announced, even if it's the most probable one" {
+  spread: List<(Size, F64)> = [(6, 0.1875), (7, 0.1875), (8, 0.1875), (9, 0.1875), (11, 0.25)]
+  expect announced(2, [[(8, 1.0)], spread]).map(change => change.start) == [6]
+}
+
+test "what's left of an announced change doesn't add to the next one's support" {
+  expect announced(1, [[(8, 1.0)], [(8, 0.25), (11, 0.75)]])[1] == Change {
+    start: 11,
+    support: 0.75,
+    earliest_start: 11,
+    supported_since: 11,
+    confirmed_at: 11,
+  }
+}

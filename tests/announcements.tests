@@ -1,0 +1,74 @@
+// Compares every field of every announcement with a plain version, which keeps what the detector
+// believed after each value, and then searches that record as README.md describes.
+
+import random
+import regime { Change, Detector, Outcomes }
+
+// Each row holds the probability of every start after one value, with 0 for those that were pruned.
+fn plain_changes(rows: [List<F64>], min_support: F64, period: Int) -> List<Change> {
+  var changes = List<Change>(), earliest = 1, since = 1
+  while since + period <= rows.size {
+    end = since + period
+    lapse = rows[since..end].find_where(row => row[earliest..since + 1].sum() < min_support)
+    if lapse is some(held) {
+      since += max(held, 1)
+      continue
+    }
+
+    range = rows[end - 1][earliest..since + 1]
+    changes.push(Change {
+      start: earliest + (range.find_max_by(chance => chance) else panic("the range has support")),
+      support: range.sum(),
+      earliest_start: earliest,
+      supported_since: since,
+      confirmed_at: end - 1,
+    })
+
+    earliest = since + 1
+    since = end
+  }
+
+  changes
+}
+
+// Returns the number of announcements.
+fn expect_plain_changes(
+  values: [Bool],
+  gap: F64,
+  capacity: Int,
+  min_support: F64,
+  period: Int,
+) -> Int {
+  var detector = Detector.new(Outcomes(), gap, capacity, min_support, period)
+  var rows = List<List<F64>>(), changes = List<Change>()
+  for at, value in values {
+    if detector.observe(value).change is some(change) {
+      expect change.confirmed_at == at
+      changes.push(change)
+    }
+
+    var row = List.filled(at + 1, 0.0)
+    for each in detector.hypotheses() { row[each.start] = each.probability() }
+    rows.push(row)
+  }
+
+  expect changes == plain_changes(rows, min_support, period)
+  changes.size
+}
+
+test "announcements agree with the plain version" (values: List<Bool>) {
+  _ = expect_plain_changes(values, 8.0, each(1, 3, 200), each(0.5, 0.9), each(1, 3))
+}
+
+test "announcements agree with the plain version on streams that keep changing" {
+  var rng = random.new(each(0..3)), values = List<Bool>()
+  for at in 0..200 {
+    values.push(rng.chance(if at / 25 % 2 == 0 { 0.1 } else { 0.8 }))
+  }
+
+  gap = each(8.0, 50.0)
+  count = expect_plain_changes(values, gap, each(6, 50), each(0.5, 0.9), each(1, 2, 5))
+
+  // At the short gap a newer change is always likely, so support may never last a whole period.
+  if gap == 50.0 { expect count >= 3 }
+}

@@ -3,14 +3,34 @@
 
 import ./regime { Counts, Detector, Measurements, Outcomes, Update }
 
-pub fn new_for_measurements(model: Measurements, gap: F64) -> Detector<Measurements> {
-  Detector.new(model, gap)
+pub fn new_for_measurements(
+  model: Measurements,
+  gap: F64,
+  capacity: Int,
+  support: F64,
+  period: Int,
+) -> Detector<Measurements> {
+  Detector.new(model, gap, capacity, support, period)
 }
 
-pub fn new_for_counts(model: Counts, gap: F64) -> Detector<Counts> { Detector.new(model, gap) }
+pub fn new_for_counts(
+  model: Counts,
+  gap: F64,
+  capacity: Int,
+  support: F64,
+  period: Int,
+) -> Detector<Counts> {
+  Detector.new(model, gap, capacity, support, period)
+}
 
-pub fn new_for_outcomes(model: Outcomes, gap: F64) -> Detector<Outcomes> {
-  Detector.new(model, gap)
+pub fn new_for_outcomes(
+  model: Outcomes,
+  gap: F64,
+  capacity: Int,
+  support: F64,
+  period: Int,
+) -> Detector<Outcomes> {
+  Detector.new(model, gap, capacity, support, period)
 }
 
 pub fn observe_measurement(edit detector: Detector<Measurements>, value: F64) -> Update {

@@ -60,8 +60,18 @@ pub fn Detector.new(
   min_support: F64 = 0.9,
   confirmation_period: Int = 5,
 ) -> Detector<M> fails InvalidSetting {
+  claim succeeds
+    == (expected_gap.is_finite()
+      and expected_gap > 1.0
+      and max_hypotheses >= 1
+      and 0.5 <= min_support < 1.0
+      and confirmation_period >= 1)
+
   claim if succeeds {
     result.beliefs.observed == 0
+      and result.total_discarded == 0.0
+      and identical(result.beliefs.model, model)
+      and result.beliefs.expected_gap == expected_gap
       and result.beliefs.capacity == max_hypotheses
       and result.confirmer.min_support == min_support
       and result.confirmer.period == confirmation_period
@@ -86,6 +96,8 @@ pub fn Detector.new(
 pub fn Detector.observe(edit self, value: M.Value) -> ignorable Update fails InvalidValue {
   claim fails == not M.accepts(value)
   claim if fails { identical(self, old self) }
+  claim identical(@beliefs.model, old @beliefs.model)
+  claim @beliefs.expected_gap == old @beliefs.expected_gap
   claim @beliefs.capacity == old @beliefs.capacity and @confirmer.period == old @confirmer.period
   claim @confirmer.min_support == old @confirmer.min_support
   claim if succeeds {

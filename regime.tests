@@ -81,3 +81,35 @@ test "the relevant past shrinks at a change, and then grows again" {
     expect detector.relevant_past() == if at < 50 { at + 1 } else { at - 49 }
   }
 }
+
+test "a detector's defaults are those in README.md" {
+  detector = Detector.new(Outcomes(), 100.0)
+  expect detector.beliefs.capacity == 200
+  expect detector.confirmer.min_support == 0.9 and detector.confirmer.period == 5
+}
+
+test "the default confidence for the relevant past is 0.9" {
+  // After two yeses, the chance that both are in one regime is 4 * (gap - 1) / (4 * gap - 1).
+  for (gap, length) in [(7.74, 1), (7.76, 2)] {
+    var detector = Detector.new(Outcomes(), gap)
+    for _ in 0..2 { detector.observe(true) }
+    expect detector.relevant_past() == length
+  }
+}
+
+test "the models' defaults are those in README.md" {
+  expect Counts(7.0) == Counts(7.0, spread: 7.0)
+  expect Outcomes() == Outcomes(typical: 0.5, weight: 2.0)
+}
+
+test "a failure's message says what was wrong" {
+  expect InvalidValue { position: 3 }.text() == "observation 3 is outside the model's range"
+  message = {
+    _ = Detector.new(Outcomes(), 1.0)
+    ""
+  } catch e {
+    e.text()
+  }
+
+  expect message == "expected_gap must be finite and more than 1"
+}

@@ -31,7 +31,7 @@ spec fn is_same_guess<Summary: Owned + Copy>(
 
 pub type Beliefs<M: Model> {
   pub readonly model: M,
-  expected_gap: ExpectedGap,
+  pub readonly expected_gap: ExpectedGap,
   pub readonly capacity: Capacity,
   pub readonly observed: Size = 0,
 
@@ -54,6 +54,8 @@ pub fn Beliefs.new(take model: M, expected_gap: ExpectedGap, capacity: Capacity)
 
 // Returns the chance that the next value begins a regime. The first value always does.
 pub fn Beliefs.hazard(self) -> F64 {
+  claim if @observed > 0 { result == 1.0 / @expected_gap } else { result == 1.0 }
+
   if @observed == 0 { 1.0 } else { 1.0 / @expected_gap }
 }
 

@@ -12,6 +12,11 @@ pub data CountSummary { size: Size, total: i128 } where total >= 0
 // A new regime's mean count is expected to be about `typical`, give or take `spread`, which is a
 // standard deviation. If that's left out it equals `typical`, which makes a loose guess.
 pub fn Counts.new(typical: F64, spread: F64? = none) -> Counts fails InvalidSetting {
+  claim succeeds == (1e-50 <= typical <= 1e50 and 1e-50 <= (spread else typical) <= 1e50)
+  claim if succeeds {
+    result.typical == typical and result.spread == (spread else typical)
+  }
+
   Counts {
     typical: checked_scale("typical", typical),
     spread: checked_scale("spread", spread else typical),

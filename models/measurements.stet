@@ -21,6 +21,12 @@ pub data MeasurementSummary { size: Size, mean: F64, squared_deviations: F64 }
 // be that mean, give or take `noise`. Both are standard deviations, and rough guesses will do.
 pub fn Measurements.new(typical: F64, spread: F64, noise: F64) -> Measurements
     fails InvalidSetting {
+  claim succeeds
+    == (-1e50 <= typical <= 1e50 and 1e-50 <= spread <= 1e50 and 1e-50 <= noise <= 1e50)
+  claim if succeeds {
+    result.typical == typical and result.spread == spread and result.noise == noise
+  }
+
   level = Level.of(typical)
     else fail InvalidSetting { name: "typical", allowed: "from -1e50 to 1e50" }
 

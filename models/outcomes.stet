@@ -11,6 +11,9 @@ pub data OutcomeSummary { size: Size, yes_count: Size } where yes_count <= size
 // `typical` is the chance of a yes that you'd guess for a new regime, and `weight` is how many
 // observations that guess is worth. With the defaults, every chance is equally likely.
 pub fn Outcomes.new(typical: F64 = 0.5, weight: F64 = 2.0) -> Outcomes fails InvalidSetting {
+  claim succeeds == (1e-50 <= typical < 1.0 and 1e-50 <= weight <= 1e50)
+  claim if succeeds { result.typical == typical and result.weight == weight }
+
   chance = Chance.of(typical)
     else fail InvalidSetting { name: "typical", allowed: "at least 1e-50 and less than 1" }
 

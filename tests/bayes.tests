@@ -4,6 +4,7 @@
 
 import math { tau }
 import regime { Counts, Detector, Measurements, Outcomes }
+import ./blind { Blind }
 
 // Returns the joint probability of the values and each start of the last regime.
 fn joint_by_start<T: Plain>(values: [T], gap: F64, evidence: fn([T]) -> F64) -> List<F64> {
@@ -79,4 +80,12 @@ fn poisson_evidence(run: [Int]) -> F64 {
 
 test "counts follow Bayes' rule" (values: Short<u8>) {
   expect_bayes(Counts(6.0, spread: 3.0), values.map(x => Int(x) % 20), poisson_evidence)
+}
+
+// The tests above can't tell one tiny probability from another, so this one compares ratios.
+test "the chance of a change is 1 in the expected gap, however long that is" {
+  gap = each(1.001, 1e3, 1e9, 1e300)
+  var detector = Detector.new(Blind {}, gap)
+  for _ in 0..2 { detector.observe(true) }
+  expect (detector.hypotheses()[1].probability() * gap).is_near(1.0, 1e-12)
 }

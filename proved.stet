@@ -1,7 +1,7 @@
 // This file is only here for its proofs. Generic code is proved for the types that it's given, so
 // this gives it each of the package's models, and says which values each of them takes.
 
-import ./regime { Counts, Detector, Measurements, Outcomes, Update }
+import ./regime { Counts, Detector, Measurements, Model, Outcomes, Update }
 
 pub fn new_for_measurements(
   model: Measurements,
@@ -49,4 +49,20 @@ pub fn observe_outcome(edit detector: Detector<Outcomes>, value: Bool) -> Update
   claim succeeds
 
   detector.observe(value)
+}
+
+pub fn ask_each_model(
+  measurements: Detector<Measurements>,
+  counts: Detector<Counts>,
+  outcomes: Detector<Outcomes>,
+  count: Size,
+) {
+  ask(measurements, count)
+  ask(counts, count)
+  ask(outcomes, count)
+}
+
+fn ask<M: Model>(detector: Detector<M>, count: Size) {
+  _ = detector.most_likely()
+  _ = detector.likely_starts(count)
 }

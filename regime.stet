@@ -48,6 +48,7 @@ pub type Detector<M: Model> {
   pub readonly total_discarded: F64 = 0.0,
 }
   claim @confirmer.observed == @beliefs.observed
+  claim identical(@last_change, @confirmer.announced.last())
 
 // `expected_gap` is the number of observations that you expect between changes, on average.
 // `max_hypotheses` bounds the memory, and the work for each value.
@@ -140,22 +141,58 @@ fn guesses<Summary: Owned + Copy>(hypotheses: [Hypothesis<Summary>]) -> List<Gue
 }
 
 // Returns the number of values so far, which is also the position of the next one.
-pub fn Detector.observed(self) -> Size { @beliefs.observed }
+pub fn Detector.observed(self) -> Size {
+  claim result == @beliefs.history.size
+
+  @beliefs.observed
+}
 
 // Returns every hypothesis, the earliest start first.
-pub fn Detector.hypotheses(self) -> [Hypothesis<M.Summary>] { @beliefs.hypotheses }
+pub fn Detector.hypotheses(self) -> [Hypothesis<M.Summary>] {
+  claim identical(result, @beliefs.hypotheses)
+
+  @beliefs.hypotheses
+}
 
 // Returns the most probable hypothesis, or none before the first value.
 pub fn Detector.most_likely(self) -> Hypothesis<M.Summary>? {
+  claim (result is none) == (@observed() == 0)
+  claim if result is some(best) {
+    any each in @hypotheses() { identical(each, best) }
+  }
+
+  claim if result is some(best) {
+    every other in @hypotheses() { other.start == best.start or ranks_above(best, other) }
+  }
+
   if @hypotheses().is_empty() { return none }
   @hypotheses()[most_probable(@hypotheses())]
 }
 
 // Returns up to `count` hypotheses, the most probable first.
 pub fn Detector.likely_starts(self, count: Size) -> List<Hypothesis<M.Summary>> {
+  claim result.size == min(count, @hypotheses().size)
+  claim every listed in result {
+    any each in @hypotheses() { identical(each, listed) }
+  }
+
+  claim every i in 0..result.size, j in 0..i { ranks_above(result[j], result[i]) }
+
+  // None is left out in favor of a less probable one.
+  claim every each in @hypotheses() {
+    (any listed in result { listed.start == each.start })
+      or every listed in result { ranks_above(listed, each) }
+  }
+
   var ranked = @hypotheses().sorted_by(each => -each.log_probability)
   ranked.truncate(count)
   ranked
+}
+
+// In a tie, the earlier start counts as more probable.
+spec fn ranks_above<Summary: Owned + Copy>(a: Hypothesis<Summary>, b: Hypothesis<Summary>) -> Bool {
+  a.log_probability > b.log_probability
+    or (a.log_probability == b.log_probability and a.start < b.start)
 }
 
 // Returns the probability that the current regime has lasted for at least `length` observations.

@@ -56,13 +56,15 @@ pub fn ask_each_model(
   counts: Detector<Counts>,
   outcomes: Detector<Outcomes>,
   count: Size,
+  confidence: F64,
 ) {
-  ask(measurements, count)
-  ask(counts, count)
-  ask(outcomes, count)
+  ask(measurements, count, confidence)
+  ask(counts, count, confidence)
+  ask(outcomes, count, confidence)
 }
 
-fn ask<M: Model>(detector: Detector<M>, count: Size) {
+fn ask<M: Model>(detector: Detector<M>, count: Size, confidence: F64) {
   _ = detector.most_likely()
   _ = detector.likely_starts(count)
+  _ = detector.relevant_past(confidence)
 }

@@ -5,6 +5,7 @@ pub module
 import ./inference/beliefs { Beliefs, Capacity, ExpectedGap, most_probable }
 import ./inference/blend
 import ./inference/confirmation { Confirmer, Guess, MinSupport, Period }
+import ./inference/mass { is_sound, mass_through, share_through }
 import ./models/counts
 import ./models/measurements
 import ./models/model
@@ -197,11 +198,26 @@ spec fn ranks_above<Summary: Owned + Copy>(a: Hypothesis<Summary>, b: Hypothesis
 
 // Returns the probability that the current regime has lasted for at least `length` observations.
 pub fn Detector.chance_lasted(self, length: Size) -> F64 {
+  claim if length == 0 {
+    result == 1.0
+  } else if length > @observed() {
+    result == 0.0
+  } else {
+    identical(result, share_through(@hypotheses(), @observed() - length, @observed()))
+  }
+
+  claim if is_sound(@hypotheses(), @observed()) { 0.0 <= result <= 1.0 } by {
+    mass.share_grows(@hypotheses(), @observed() - length, @observed(), @observed())
+  }
+
   if length == 0 { return 1.0 }
   if length > @observed() { return 0.0 }
 
   var lasted = 0.0, total = 0.0
-  for each in @hypotheses() {
+  for at, each in @hypotheses() {
+    invariant identical(total, mass_through(@hypotheses()[..at], @observed()))
+    invariant identical(lasted, mass_through(@hypotheses()[..at], @observed() - length))
+
     total += each.probability()
     if each.start <= @observed() - length { lasted += each.probability() }
   }
@@ -215,9 +231,24 @@ pub fn Detector.chance_lasted(self, length: Size) -> F64 {
 pub fn Detector.relevant_past(self, confidence: F64 = 0.9) -> Size {
   require 0.0 < confidence <= 1.0
 
+  claim if @observed() == 0 {
+    result == 0
+  } else {
+    any each in @hypotheses() { result == @observed() - each.start }
+  }
+
+  // Every length up to the answer is likely enough, and no greater one is.
+  claim if is_sound(@hypotheses(), @observed()) {
+    every length: Size { (@chance_lasted(length) >= confidence) == (length <= result) }
+  }
+
   // The chance grows as the start gets later, and reaches 1 at the last hypothesis.
   doubtful =
     @hypotheses().partition_point(each => { @chance_lasted(@observed() - each.start) < confidence })
+
+  proof if is_sound(@hypotheses(), @observed()) and doubtful < @hypotheses().size {
+    mass.share_crosses_once(@hypotheses(), doubtful, confidence, @observed())
+  }
 
   if @observed() == 0 { 0 } else { @observed() - @hypotheses()[doubtful].start }
 }

@@ -15,6 +15,7 @@ fn expect_usable<M: Model>(take model: M, values: [M.Value], gap_pick: Pick, cap
     update = detector.observe(value)
     expect 0.0 <= update.discarded <= 0.5 + 1e-12
     expect detector.hypotheses().sum(each => each.probability()).is_near(1.0, 1e-12)
+    expect detector.hypotheses().all(each => 0.0 <= each.probability() <= 1.0)
     expect 1 <= detector.relevant_past(1.0) <= detector.observed()
 
     prediction = detector.predict()

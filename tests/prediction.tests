@@ -51,6 +51,24 @@ test "before any value, the prediction is the model's own guess" {
   expect detector.predict_if_unchanged() is none
 }
 
+test "before any value, a count's prediction is the model's guess, with Poisson's own scatter" {
+  typical = each(1e-3, 5.0, 1e9)
+  spread = each(1e-3, 5.0, 1e9)
+  prediction = after(Counts(typical, spread), []).predict()
+  expect (prediction.mean / typical).is_near(1.0, 1e-12)
+  expect (prediction.variance / (spread * spread + typical)).is_near(1.0, 1e-12)
+}
+
+test "if the regime goes on, only the hypotheses predict the next outcome" (values: List<Bool>) {
+  detector = after(Outcomes(), [true] + values)
+  yes = detector.hypotheses().sum(each => {
+    each.probability() * F64(each.summary.yes_count + 1) / F64(each.summary.size + 2)
+  })
+
+  prediction = try detector.predict_if_unchanged()
+  expect_moments(prediction, [(1.0, yes), (0.0, 1.0 - yes)], 1e-12)
+}
+
 test "only the full blend leans toward what a new regime would bring" {
   detector = after(Measurements(0.0, 1000.0, 1.0), List.filled(30, 500.0))
   expect detector.predict_if_unchanged() is some(level) and level.mean.is_near(500.0, 0.01)

@@ -194,7 +194,7 @@ fn least_useful<Summary: Owned + Copy>(hypotheses: [Hypothesis<Summary>]) -> Siz
 
   var worst = 0
   for at in 1..hypotheses.size - hypotheses.size / 4 {
-    invariant worst < at and hypotheses[worst].log_probability <= hypotheses[0].log_probability
+    // Of those seen so far, `worst` is the least probable, and the latest in a tie.
     invariant every other in 0..at {
       if other > worst {
         hypotheses[other].log_probability > hypotheses[worst].log_probability

@@ -17,7 +17,7 @@
 7. A value that's refused changes nothing.
 
 ## Other rules
-- Pruning removes the least probable hypothesis outside the newest quarter. In a tie, the earlier start counts as more probable.
+- Pruning removes the least probable hypothesis outside the newest quarter, which counts the one just added and is rounded down. In a tie, the earlier start counts as more probable.
 - The first regime, which begins at observation 0, is never announced as a change.
 - The observation where a change gains its support is the first of its confirmation period. A lapse starts the period again.
 - Support is judged after pruning and rescaling. An announcement is never withdrawn or corrected.

@@ -73,6 +73,10 @@ became enough, and `change.start` is the best start in it. A regime that ends be
 confirmed isn't announced. Noise is sometimes announced: in trials on steady streams with the
 defaults, that was once in 100 to 200 expected gaps for measurements, and 10 to 30 for outcomes.
 
+With a very short `expected_gap`, a newer change is always likely, so even a blatant one may never
+hold its support. With the defaults and a gap of 10, a run of noes and then yeses isn't announced,
+though it is at 15. For such a gap, shorten `confirmation_period`.
+
 **Pruning.** Once the set is full, each value drops one hypothesis and rescales the others to add up
 to 1. If `discarded` is often large, raise `max_hypotheses`.
 
@@ -81,20 +85,43 @@ For all three models, on any stream:
 - Each hypothesis summarizes exactly the observations since its own start: their number, and their
   total, their number of yeses, or their running mean and squared deviations as floats round them.
 - There are never more than `max_hypotheses`, and no two have the same start.
-- Pruning keeps the most probable hypothesis (the earliest, in a tie). It drops at most one, and
+- Pruning keeps the most probable hypothesis (the earliest, in a tie). It drops one only when the
+  set is full, and that's the least probable outside the newest quarter (the latest, in a tie). It
   reports the probability that it had.
 - A change is announced only when its range of starts has had `min_support` at every observation of
   a whole confirmation period. One that has gained that support and keeps it is announced on time.
+- A change's `support` is the probability of its range when it's confirmed, and no start in that
+  range is then more probable than its `start`.
 - No start counts toward two announcements, and each announced start is later than the one before.
-- A value is refused exactly when it's outside its model's range, and then nothing changes.
+- `last_change` is the latest announcement, or none if there hasn't been one.
+- `most_likely` gives the most probable hypothesis, and `likely_starts` the most probable few, in order.
+- `chance_lasted` is the share of the probability that's held by the hypotheses that are that long.
+- `relevant_past` is the length of one of the hypotheses, or 0 before the first value. Every length
+  up to it has a `chance_lasted` of at least the confidence, and no greater length does.
+- `observe` refuses a value exactly when it's outside its model's range, and then nothing changes.
+- A setting is refused exactly when it's outside its range. The model and every setting then stay as
+  they were given.
+
+**Where the proofs stop.**
+- They take the probabilities as the detector works them out, and don't show that those are right.
+- The second sentence about `relevant_past` supposes that no probability is negative, and that their
+  total is positive and finite. That's only tested, since the prover can't follow `exp`.
+- They're about calls that return, and don't rule out a panic.
+- They don't cover a model of your own.
 
 ## What's only tested
-- That the probabilities, the rescaling and the predictions are right. They're compared with Bayes'
-  rule over every way of cutting up a short stream, and with a plain version of pruning.
+- That the probabilities and the rescaling are right. They're compared with Bayes' rule over every
+  way of cutting up a short stream, and with a plain version of pruning. They still add up to 1
+  after a million values.
+- The predictions and `log_likelihood`, against Bayes' rule and each other.
 - That the running mean and squared deviations stay close to the exact ones.
-- That `change.start` is the best in its range, and the answers about starts and lengths.
+- That `change.start` is the earlier of two equal starts.
+- The defaults, and the example above.
 - That one real change gives one announcement. That's statistical, and is tried on noisy streams of
   up to a million values.
 
-That each hypothesis's log probability stays finite is checked on every call, and tested at the ends
-of every range.
+## What's checked on every call
+- That each hypothesis's log probability stays finite, which is also tested at the ends of every range.
+- That a confidence for `relevant_past` is more than 0 and at most 1.
+
+A call that breaks either of these panics.

@@ -2,6 +2,7 @@
 // recursion of Adams and MacKay, "Bayesian Online Changepoint Detection" (2007), except that a
 // hypothesis is made when its first value arrives, so that none is ever empty.
 
+import ./coverage { covers_every_length, has_room_to_cover }
 import ../models/model { Model }
 
 // The mean number of observations in a regime. At 1, no regime could outlast its first value.
@@ -47,6 +48,9 @@ pub type Beliefs<M: Model> {
   claim every each in @hypotheses {
     each.start < @observed and M.summarizes(each.summary, @history[each.start..])
   }
+
+  // Pruning never leaves a regime with no hypothesis of about its length.
+  claim if has_room_to_cover(@capacity, @observed) { covers_every_length(@hypotheses, @observed) }
 
 pub fn Beliefs.new(take model: M, expected_gap: ExpectedGap, capacity: Capacity) -> Beliefs<M> {
   Beliefs { model, expected_gap, capacity }

@@ -1,7 +1,8 @@
 // Some changes take hundreds of values to show. Until then their start is among the least probable,
 // and pruning mustn't make them impossible to find.
 
-import regime { Detector, Outcomes }
+import random
+import regime { Counts, Detector, Measurements, Model, Outcomes }
 
 test "a rare failure that stops is noticed, with the default settings" {
   // One value in 200 is a yes, and the last of them is number 19,900. With room for every
@@ -10,4 +11,33 @@ test "a rare failure that stops is noticed, with the default settings" {
   for at in 0..26_000 { detector.observe(at < 20_000 and at % 200 == 100) }
   expect detector.last_change is some(change) and (change.start - 20_000).abs() <= 400
   expect (detector.relevant_past(0.5) - 6000).abs() <= 400
+}
+
+// The stream changes halfway. By its end the evidence is overwhelming, so the detector has to know
+// that the first half is over, and roughly when it ended.
+fn expect_noticed<M: Model>(take model: M, length: Int, draw: fn(Bool) -> M.Value) {
+  var detector = Detector.new(model, F64(length), max_hypotheses: each(24, 64))
+  for at in 0..2 * length { detector.observe(draw(at >= length)) }
+  expect (detector.relevant_past(0.5) - length).abs() <= length / 4
+  expect detector.last_change is not none
+}
+
+test "a change is noticed however slowly its evidence comes" {
+  var rng = random.new(each(0..6))
+  rarity = 100 + rng.below(300)
+  factor = each(0.0, 0.25, 3.0)
+  chance = 1.0 / F64(rarity)
+  match each("outcomes", "counts", "measurements") {
+    "outcomes" => expect_noticed(Outcomes(), 150 * rarity, is_changed => {
+      rng.chance(if is_changed { factor * chance } else { chance })
+    })
+
+    "counts" => expect_noticed(Counts(1.0), 150 * rarity, is_changed => {
+      Int(rng.chance(if is_changed { factor * chance } else { chance }))
+    })
+
+    else => expect_noticed(Measurements(0.0, 100.0, 1.0), 150 * rarity, is_changed => {
+      rng.normal() + if is_changed { 2.0 * (factor - 1.0) * chance.sqrt() } else { 0.0 }
+    })
+  }
 }

@@ -15,9 +15,11 @@
 5. A change is announced only after it has held enough support for the whole confirmation period.
 6. No change is announced twice.
 7. A value that's refused changes nothing.
+8. Given enough hypotheses, pruning doesn't hide a change just because its evidence comes slowly.
 
 ## Other rules
-- Pruning removes the least probable hypothesis outside the newest quarter, which counts the one just added and is rounded down. In a tie, the earlier start counts as more probable.
+- Pruning removes the least probable hypothesis that isn't in the newest quarter or a bridge. A quarter counts the one just added, and is rounded down. In a tie, the earlier start counts as more probable.
+- If more than a quarter would be bridges, the factor between their neighbors' lengths goes from 2 to 3, 4 and so on, until they fit. With `max_hypotheses` under 7 there are no bridges.
 - The first regime, which begins at observation 0, is never announced as a change.
 - The observation where a change gains its support is the first of its confirmation period. A lapse starts the period again.
 - Support is judged after pruning and rescaling. An announcement is never withdrawn or corrected.

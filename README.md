@@ -78,7 +78,11 @@ hold its support. With the defaults and a gap of 10, a run of noes and then yese
 though it is at 15. For such a gap, shorten `confirmation_period`.
 
 **Pruning.** Once the set is full, each value drops one hypothesis and rescales the others to add up
-to 1. If `discarded` is often large, raise `max_hypotheses`.
+to 1. It spares the newest quarter, and up to a quarter more that are *bridges*: their older neighbor
+is at least twice as long as their newer one. Those keep a start near any change whose evidence comes
+slowly, such as a rare failure that stops. Such a change is confirmed later than it would be without
+pruning, and with fewer than about 24 hypotheses it can be missed, however small `discarded` is.
+If `discarded` is often large, raise `max_hypotheses`.
 
 ## What's proved
 For all three models, on any stream:
@@ -86,8 +90,11 @@ For all three models, on any stream:
   total, their number of yeses, or their running mean and squared deviations as floats round them.
 - There are never more than `max_hypotheses`, and no two have the same start.
 - Pruning keeps the most probable hypothesis (the earliest, in a tie). It drops one only when the
-  set is full, and that's the least probable outside the newest quarter (the latest, in a tie). It
+  set is full, and that's the least probable that it doesn't spare (the latest, in a tie). It
   reports the probability that it had.
+- For every length up to the longest hypothesis's, there's one within a factor of two. That's proved
+  for the first 33 million values at the default `max_hypotheses`. Each 8 more or fewer doubles or
+  halves that, and it takes at least 8.
 - A change is announced only when its range of starts has had `min_support` at every observation of
   a whole confirmation period. One that has gained that support and keeps it is announced on time.
 - A change's `support` is the probability of its range when it's confirmed, and no start in that
@@ -117,6 +124,7 @@ For all three models, on any stream:
 - That the running mean and squared deviations stay close to the exact ones.
 - That `change.start` is the earlier of two equal starts.
 - The defaults, and the example above.
+- That a change whose evidence comes slowly is noticed.
 - That one real change gives one announcement. That's statistical, and is tried on noisy streams of
   up to a million values.
 

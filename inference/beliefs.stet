@@ -2,7 +2,7 @@
 // recursion of Adams and MacKay, "Bayesian Online Changepoint Detection" (2007), except that a
 // hypothesis is made when its first value arrives, so that none is ever empty.
 
-import ./coverage { covers_every_length, has_room_to_cover }
+import ./coverage { covers_every_length, has_room_to_cover, is_bridge, is_in_order }
 import ../models/model { Model }
 
 // The mean number of observations in a regime. At 1, no regime could outlast its first value.
@@ -142,16 +142,20 @@ pub spec fn drops_only_the_least_useful<Summary: Owned + Copy>(
   }
 }
 
-// It's the least probable outside the newest quarter. Of several that tie, it's the latest.
+// It's the least probable of those that aren't spared. Of several that tie, it's the latest.
 spec fn is_least_useful<Summary: Owned + Copy>(hypotheses: [Hypothesis<Summary>], at: Int) -> Bool {
-  at >= 0 and not is_in_newest_quarter(at, hypotheses.size) and every other, each in hypotheses {
-    is_in_newest_quarter(other, hypotheses.size)
+  at >= 0 and not is_spared(hypotheses, at) and every other, each in hypotheses {
+    is_spared(hypotheses, other)
       or if other > at {
         each.log_probability > hypotheses[at].log_probability
       } else {
         each.log_probability >= hypotheses[at].log_probability
       }
   }
+}
+
+spec fn is_spared<Summary: Owned + Copy>(hypotheses: [Hypothesis<Summary>], at: Int) -> Bool {
+  is_in_newest_quarter(at, hypotheses.size) or is_bridge(hypotheses, at)
 }
 
 spec fn is_in_newest_quarter(at: Int, count: Int) -> Bool { 4 * at >= 3 * count }
@@ -175,39 +179,62 @@ fn prune<Summary: Owned + Copy>(
   edit hypotheses: List<Hypothesis<Summary>>,
   capacity: Capacity,
 ) -> F64 {
+  proved require is_in_order(hypotheses) and not hypotheses.is_empty()
+
+  spec observed = old hypotheses[hypotheses.size - 1].start + 1
+
   claim keeps_the_best(old hypotheses, hypotheses)
   claim drops_only_the_least_useful(old hypotheses, hypotheses)
   claim reports_the_loss(old hypotheses, hypotheses, result)
+  claim if has_room_to_cover(capacity, observed) and covers_every_length(old hypotheses, observed) {
+    covers_every_length(hypotheses, observed)
+  }
 
   if hypotheses.size <= capacity { return 0.0 }
-  dropped = hypotheses.remove(least_useful(hypotheses))
+  at = least_useful(hypotheses)
+  proof if at > 0
+      and has_room_to_cover(capacity, observed)
+      and covers_every_length(hypotheses, observed) {
+    coverage.no_hole_without(hypotheses, at, capacity, observed)
+  }
+
+  dropped = hypotheses.remove(at)
   normalize(edit hypotheses)
   dropped.probability()
 }
 
-// Returns the position of the hypothesis to prune, which is the least probable outside the newest
-// quarter. In a tie, that's the latest.
+// Returns the position of the hypothesis to prune, which is the least probable apart from the
+// newest quarter and the bridges. In a tie, that's the latest.
 //
 // A new hypothesis is improbable until it has seen a few values. If it had to compete at once, the
 // many near-equal guesses at an old change could hold every place, and hide the next change.
 fn least_useful<Summary: Owned + Copy>(hypotheses: [Hypothesis<Summary>]) -> Size {
   require hypotheses.size >= 2
+  proved require is_in_order(hypotheses)
 
   claim result < hypotheses.size and not is_most_probable(hypotheses, result)
   claim is_least_useful(hypotheses, result)
 
+  spans = coverage.spans(hypotheses)
+  proof coverage.bridges_leave_a_choice(hypotheses, hypotheses.size - hypotheses.size / 4)
   var worst = 0
   for at in 1..hypotheses.size - hypotheses.size / 4 {
     // Of those seen so far, `worst` is the least probable, and the latest in a tie.
+    invariant not is_bridge(hypotheses, worst)
     invariant every other in 0..at {
-      if other > worst {
-        hypotheses[other].log_probability > hypotheses[worst].log_probability
-      } else {
-        hypotheses[other].log_probability >= hypotheses[worst].log_probability
-      }
+      is_bridge(hypotheses, other)
+        or if other > worst {
+          hypotheses[other].log_probability > hypotheses[worst].log_probability
+        } else {
+          hypotheses[other].log_probability >= hypotheses[worst].log_probability
+        }
     }
 
-    if hypotheses[at].log_probability <= hypotheses[worst].log_probability { worst = at }
+    proof coverage.counts_agree(hypotheses, spans, spans[at], 0)
+    if hypotheses[at].log_probability <= hypotheses[worst].log_probability
+        and not coverage.is_wide(spans, at) {
+      worst = at
+    }
   }
 
   worst

@@ -20,10 +20,28 @@ fn reweighed(guesses: [Guess], values: [Bool], gap: F64) -> List<Guess> {
   next.map(guess => Guess { ..guess, probability: guess.probability / total })
 }
 
+// Returns the starts that bridge a gap. It asks for wider gaps until no more than a quarter do.
+fn bridges(starts: [Int]) -> List<Int> {
+  if starts.size < 8 { return [] }
+  lengths = starts.map(start => starts[starts.size - 1] + 1 - start)
+  var factor = 2
+  loop {
+    var found = List<Int>()
+    for at in 1..starts.size - 1 {
+      if lengths[at - 1] >= factor * lengths[at + 1] { found.push(starts[at]) }
+    }
+
+    if found.size <= starts.size / 4 { return found }
+    factor += 1
+  }
+}
+
 // Returns the starts that pruning may drop. There's only one unless guesses tie, and then it's up
 // to rounding, which isn't the same here as in the detector.
 fn least_useful(guesses: [Guess]) -> List<Int> {
+  spared = bridges(guesses.map(guess => guess.start))
   older = guesses.first_items(guesses.size - guesses.size / 4)
+    .filter(guess => not spared.has(guess.start))
   least = older.map(guess => guess.probability).min() else panic("there's always a new guess")
   older.filter(guess => guess.probability <= least * (1.0 + 1e-12)).map(guess => guess.start)
 }

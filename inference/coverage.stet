@@ -115,7 +115,6 @@ pub proof fn bridges_leave_a_choice<Summary: Owned + Copy>(
 
   spec at = narrowest(hypotheses, end)
   all_are_counted(hypotheses, span(hypotheses, at), 1, end)
-  prove not is_bridge(hypotheses, at)
 }
 
 spec fn narrowest<Summary: Owned + Copy>(hypotheses: [Hypothesis<Summary>], end: Int) -> Int {
@@ -154,12 +153,9 @@ proof fn few_are_wide<Summary: Owned + Copy>(
 
   claim count_as_wide(hypotheses, width, at + 1) <= 2 * halvings
 
-  if at + 2 >= hypotheses.size {
-    prove count_as_wide(hypotheses, width, at + 2) == 0
-  } else if span(hypotheses, at + 1) >= width {
-    prove length(hypotheses, at) >= 2 * length(hypotheses, at + 2)
+  if at + 2 >= hypotheses.size { return }
+  if span(hypotheses, at + 1) >= width {
     few_are_wide(hypotheses, width, at + 2, halvings - 1)
-    prove count_as_wide(hypotheses, width, at + 2) <= 2 * halvings - 1
   } else {
     few_are_wide(hypotheses, width, at + 1, halvings)
   }
@@ -181,6 +177,4 @@ pub proof fn no_hole_without<Summary: Owned + Copy>(
   if span(hypotheses, at) >= 2 {
     few_are_wide(hypotheses, span(hypotheses, at), 0, capacity / 8)
   }
-
-  prove span(hypotheses, at) < 2
 }

@@ -81,6 +81,16 @@ pub type Confirmer {
       and @announced[j].start < @announced[i].start
   }
 
+  // Nothing is announced while the best guess is the first regime, or a change that's already
+  // known.
+  claim every change in @announced {
+    beats_earlier_starts(
+      @history[change.confirmed_at],
+      change.earliest_start,
+      change.supported_since,
+    )
+  }
+
 pub fn Confirmer.new(min_support: MinSupport, period: Period) -> Confirmer {
   claim result.earliest_start == 1
 
@@ -158,6 +168,15 @@ spec fn total_between(guesses: [Guess], first: Int, last: Int) -> F64 {
   guess = guesses.last() else return 0.0
   rest = total_between(guesses[..guesses.size - 1], first, last)
   if first <= guess.start <= last { rest + guess.probability } else { rest }
+}
+
+// Some start from `first` to `last` is possible, and more probable than any before `first`.
+spec fn beats_earlier_starts(guesses: [Guess], first: Int, last: Int) -> Bool {
+  any best in guesses {
+    first <= best.start <= last and best.probability > 0.0 and every guess in guesses {
+      if guess.start < first { not (guess.probability >= best.probability) }
+    }
+  }
 }
 
 fn best_start(guesses: [Guess], first: Int, last: Int) -> Size {

@@ -3,7 +3,8 @@
 ## Open questions about the spec
 - **What makes two announcements the same change?** The spec doesn't say, and the best guess at a
   start often moves by a few places as values arrive. Here a change is a range of starts, which ends
-  at the observation where it gained enough support. Only a start after that range is another change.
+  at the observation where it gained enough support. Only a start after that range is another change,
+  and only once it's more probable than every earlier start.
 - **Is one wild value a change?** Here it can be. A hypothesis has to summarize every observation
   since its start, so none can skip an outlier, and a large enough one begins a new regime.
 
@@ -21,7 +22,7 @@
 - Pruning removes the least probable hypothesis that isn't in the newest quarter or a bridge. A quarter counts the one just added, and is rounded down. In a tie, the earlier start counts as more probable.
 - If more than a quarter would be bridges, the factor between their neighbors' lengths goes from 2 to 3, 4 and so on, until they fit. With `max_hypotheses` under 7 there are no bridges.
 - The first regime, which begins at observation 0, is never announced as a change.
-- The observation where a change gains its support is the first of its confirmation period. A lapse starts the period again.
+- The observation where a change begins to hold is the first of its confirmation period. A lapse in its support, or an earlier start that draws level with its best one, starts the period again.
 - Support is judged after pruning and rescaling. An announcement is never withdrawn or corrected.
 - A `spread`, a `noise`, a `weight` and a count's `typical` are from 1e-50 to 1e50, so that no product overflows. `expected_gap` is finite and more than 1.
 - A confidence for `relevant_past` is more than 0 and at most 1. Any other is the caller's bug, and panics.

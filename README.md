@@ -69,8 +69,9 @@ A bad setting fails with `InvalidSetting`, and a bad value, such as a NaN, with 
 
 **Changes.** A change's support is the probability of a range of starts, since neighboring ones
 share it. The range runs from just after the previous change's to the observation where the support
-became enough, and `change.start` is the best start in it. A regime that ends before its change is
-confirmed isn't announced. Noise is sometimes announced: in trials on steady streams with the
+became enough, and `change.start` is the best start in it. A change *holds* while it has `min_support`
+and its best start is more probable than every start before its range. A regime that ends before its
+change is confirmed isn't announced. Noise is sometimes announced: in trials on steady streams with the
 defaults, that was once in 100 to 200 expected gaps for measurements, and 10 to 30 for outcomes.
 
 With a very short `expected_gap`, a newer change is always likely, so even a blatant one may never
@@ -96,9 +97,9 @@ For all three models, on any stream:
   for the first 33 million values at the default `max_hypotheses`. Each 8 more or fewer doubles or
   halves that, and it takes at least 8.
 - A change is announced only when its range of starts has had `min_support` at every observation of
-  a whole confirmation period. One that has gained that support and keeps it is announced on time.
+  a whole confirmation period. One that holds for the whole period is announced on time.
 - A change's `support` is the probability of its range when it's confirmed, and no start in that
-  range is then more probable than its `start`.
+  range is then more probable than its `start`. Every start before the range is less probable.
 - No start counts toward two announcements, and each announced start is later than the one before.
 - `last_change` is the latest announcement, or none if there hasn't been one.
 - `most_likely` gives the most probable hypothesis, and `likely_starts` the most probable few, in order.

@@ -4,6 +4,9 @@
 // shared among its neighbors, and the best of them keeps moving. The range opens where the previous
 // announcement's ended. It closes at the observation where it gains enough support, because a
 // regime that begins after that most likely follows this change, and isn't another guess at it.
+//
+// The starts after an announced change always hold a little probability each, and together that can
+// be enough support. So a range also needs a start that beats every earlier one.
 
 // Below a half, a later start would more likely replace a change than follow it, so the same change
 // would often be announced again. A support of 1 is only ever reached by rounding.
@@ -113,13 +116,13 @@ pub fn Confirmer.observe(edit self, guesses: [Guess]) -> Change? {
   claim @earliest_start
     == if result is some(change) { change.supported_since + 1 } else { old @earliest_start }
 
-  // A change that has support is never ignored: it's announced, or it waits with its time intact.
-  claim if total_between(guesses, old @earliest_start, old @observed) >= @min_support {
+  // A change that holds is never ignored: it's announced, or it waits with its time intact.
+  claim if is_change(guesses, old @earliest_start, old @observed, @min_support) {
     result is not none or @supported_since is not none
   }
 
   claim if old @supported_since is some(since)
-      and total_between(guesses, old @earliest_start, since) >= @min_support {
+      and is_change(guesses, old @earliest_start, since, @min_support) {
     if @observed == since + @period { result is not none } else { @supported_since == since }
   }
 
@@ -127,9 +130,9 @@ pub fn Confirmer.observe(edit self, guesses: [Guess]) -> Change? {
   @observed += 1
   @history = proof_only(@history + [guesses])
   @supported_since = if @supported_since is some(since)
-      and support(guesses, @earliest_start, since) >= @min_support {
+      and holds(guesses, @earliest_start, since, @min_support) {
     since
-  } else if support(guesses, @earliest_start, now) >= @min_support {
+  } else if holds(guesses, @earliest_start, now, @min_support) {
     now
   } else {
     none
@@ -150,6 +153,28 @@ pub fn Confirmer.observe(edit self, guesses: [Guess]) -> Change? {
   @supported_since = none
   @announced = proof_only(@announced + [change])
   change
+}
+
+// Says whether the starts from `first` to `last` count as a change, at this observation.
+fn holds(guesses: [Guess], first: Int, last: Int, min_support: F64) -> Bool {
+  claim result == is_change(guesses, first, last, min_support)
+
+  var rival = 0.0
+  for at, guess in guesses {
+    invariant rival == 0.0
+      or any seen in guesses[..at] { seen.start < first and seen.probability == rival }
+    invariant rival >= 0.0
+      and every seen in guesses[..at] { seen.start >= first or not (seen.probability > rival) }
+
+    if guess.start < first and guess.probability > rival { rival = guess.probability }
+  }
+
+  support(guesses, first, last) >= min_support
+    and guesses.any(guess => first <= guess.start <= last and guess.probability > rival)
+}
+
+spec fn is_change(guesses: [Guess], first: Int, last: Int, min_support: F64) -> Bool {
+  total_between(guesses, first, last) >= min_support and beats_earlier_starts(guesses, first, last)
 }
 
 // Returns the probability that the regime began from `first` to `last`, inclusive.

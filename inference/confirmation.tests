@@ -53,6 +53,12 @@ test "neighboring starts pool their support, and exactly enough is enough" {
   expect announced(1, [[(0, 0.26), (7, 0.25), (8, 0.49)]]).is_empty()
 }
 
+test "a range has to have a start that beats every earlier one, and a tie isn't enough" {
+  tie: List<(Size, F64)> = [(0, 0.25), (7, 0.25), (8, 0.25), (9, 0.25)]
+  expect announced(1, [tie]).is_empty()
+  expect announced(2, [[(8, 1.0)], tie, [(8, 1.0)], [(8, 1.0)]])[0].confirmed_at == 13
+}
+
 test "of two equal starts, the earlier is announced" {
   expect announced(1, [[(7, 0.5), (8, 0.5)]])[0].start == 7
 }

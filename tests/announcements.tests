@@ -9,7 +9,11 @@ fn plain_changes(rows: [List<F64>], min_support: F64, period: Int) -> List<Chang
   var changes = List<Change>(), earliest = 1, since = 1
   while since + period <= rows.size {
     end = since + period
-    lapse = rows[since..end].find_where(row => row[earliest..since + 1].sum() < min_support)
+    lapse = rows[since..end].find_where(row => {
+      best = row[..since + 1].find_max_by(chance => chance) else panic("a row isn't empty")
+      row[earliest..since + 1].sum() < min_support or best < earliest
+    })
+
     if lapse is some(held) {
       since += max(held, 1)
       continue

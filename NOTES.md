@@ -1,12 +1,22 @@
 # Notes
 
 ## Open questions about the spec
+- **Should a possible newer change count against one that's waiting?** Here it does, so some ordinary
+  settings never announce a blatant change, such as outcomes with a gap of 100 and a `min_support` of
+  0.99. Leaving later starts out of the support would announce those, but brings more repeats and
+  false alarms: about 31 and 345 in place of 2 and 81, for 1,000 changes in outcomes at a gap of 30.
+  The spec forbids repeats and doesn't promise an announcement, so the stricter rule stands.
+- **Should a change need evidence in the values?** Here its probability is enough, and that can come
+  from `expected_gap` alone. So an unchanging stream of rare events can be announced every two gaps.
+  The alternative is to ask that the values favor the change too, which needs another threshold.
 - **What makes two announcements the same change?** The spec doesn't say, and the best guess at a
   start often moves by a few places as values arrive. Here a change is a range of starts, which ends
   at the observation where it gained enough support. Only a start after that range is another change,
   and only once it's more probable than every earlier start.
 - **Is one wild value a change?** Here it can be. A hypothesis has to summarize every observation
   since its start, so none can skip an outlier, and a large enough one begins a new regime.
+  A single reading 8 times the noise from its level is announced, and the past before it is forgotten.
+  The alternative is a model with heavier tails, which has no small, exact summary.
 
 ## Rules that must always hold
 1. Each hypothesis summarizes exactly the observations since its own start.

@@ -71,12 +71,19 @@ A bad setting fails with `InvalidSetting`, and a bad value, such as a NaN, with 
 share it. The range runs from just after the previous change's to the observation where the support
 became enough, and `change.start` is the best start in it. A change *holds* while it has `min_support`
 and its best start is more probable than every start before its range. A regime that ends before its
-change is confirmed isn't announced. Noise is sometimes announced: in trials on steady streams with the
-defaults, that was once in 100 to 200 expected gaps for measurements, and 10 to 30 for outcomes.
+change is confirmed isn't announced.
 
-With a very short `expected_gap`, a newer change is always likely, so even a blatant one may never
-hold its support. With the defaults and a gap of 10, a run of noes and then yeses isn't announced,
-though it is at 15. For such a gap, shorten `confirmation_period`.
+**Some settings announce nothing.** A newer change is always possible, and takes support from the one
+that's waiting. So keep `confirmation_period` to at most 1 + `expected_gap` × (1 − `min_support`).
+Past that, even a blatant change may never be announced. With the default period, a run of noes and
+then yeses isn't announced at a gap of 100 and a support of 0.99, or at a gap of 10 and a support of
+0.9.
+
+**Noise is sometimes announced.** In trials on steady streams with the defaults and gaps of 100 or
+more, that was at most once in 100 expected gaps for measurements, and once in 10 for outcomes. It's
+far more often if a regime's values say little about it, since the detector then goes by
+`expected_gap`. With `Counts(0.01)` and a gap of 100, a stream of zeros has a change announced every
+180 values. So for rare events, choose a gap that's long enough to hold ten or more of them.
 
 **Pruning.** Once the set is full, each value drops one hypothesis and rescales the others to add up
 to 1. It spares the newest quarter, and up to a quarter more that are *bridges*: their older neighbor
@@ -112,6 +119,8 @@ For all three models, on any stream:
 
 **Where the proofs stop.**
 - They take the probabilities as the detector works them out, and don't show that those are right.
+- They tell changes apart by their ranges of starts. Noise soon after a real change can still be
+  announced as another, most often with a short gap or a low `min_support`.
 - The second sentence about `relevant_past` supposes that no probability is negative, and that their
   total is positive and finite. That's only tested, since the prover can't follow `exp`.
 - They're about calls that return, and don't rule out a panic.
@@ -120,12 +129,14 @@ For all three models, on any stream:
 ## What's only tested
 - That the probabilities and the rescaling are right. They're compared with Bayes' rule over every
   way of cutting up a short stream, and with a plain version of pruning. They still add up to 1
-  after a million values.
+  after a million values. Rounding does spoil them if a model is nearly certain of a rate and a count
+  is absurdly far from it, as with `Counts(5.0, spread: 1e-9)` and the largest Int.
 - The predictions and `log_likelihood`, against Bayes' rule and each other.
 - That the running mean and squared deviations stay close to the exact ones.
 - That `change.start` is the earlier of two equal starts.
 - The defaults, and the example above.
-- That a change whose evidence comes slowly is noticed.
+- That a change whose evidence comes slowly is noticed, and that a blatant one is announced if the
+  period is as short as advised.
 - That one real change gives one announcement. That's statistical, and is tried on noisy streams of
   up to a million values.
 

@@ -25,7 +25,7 @@ fn stream<T: Plain>(draw: fn(edit random.Rng, Bool) -> T) -> List<T> {
   values
 }
 
-fn poisson(edit rng: random.Rng, rate: F64) -> Int {
+pub fn poisson(edit rng: random.Rng, rate: F64) -> Int {
   var count = 0, product = rng.float()
   while product > (-rate).exp() {
     count += 1

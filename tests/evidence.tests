@@ -1,6 +1,9 @@
 // A change needs evidence in the values. Probability that comes from the expected gap isn't enough.
 
-import regime { Change, Counts, Detector, Model, Outcomes }
+import random
+import regime { Change, Counts, Detector, Measurements, Model, Outcomes }
+import ./blind { Blind }
+import ./changes { poisson }
 
 fn announced<M: Model>(take detector: Detector<M>, values: [M.Value]) -> List<Change> {
   var running = take detector, changes = List<Change>()
@@ -22,4 +25,110 @@ test "a burst of failures is two changes, and the quiet on either side is none" 
   changes = announced(Detector.new(Outcomes(0.01), 100.0), values)
   expect changes.map(change => change.start) == [1000, 1050]
   expect changes[0].confirmed_at <= 1008 and changes[1].confirmed_at <= 1060
+}
+
+type Pick = Int where 0 <= it <= 3
+type Settings { gap: Pick, capacity: Pick, support: Pick, period: Pick }
+
+fn Settings.detector<M: Model>(self, take model: M) -> Detector<M> {
+  Detector.new(
+    model,
+    expected_gap: [1.01, 3.0, 10.0, 40.0][@gap],
+    max_hypotheses: [1, 2, 9, 40][@capacity],
+    min_support: [0.5, 0.6, 0.9, 0.99][@support],
+    confirmation_period: [1, 2, 5, 8][@period],
+  )
+}
+
+fn expect_no_change<M: Model>(settings: Settings, take model: M, value: M.Value) {
+  expect announced(settings.detector(model), List.filled(200, value)).is_empty()
+}
+
+test "values that are all the same are never a change" (
+  settings: Settings,
+  typical: Pick,
+  scale: Pick,
+  value: Pick,
+) {
+  guess = [0.001, 0.05, 0.5, 0.999][typical]
+  width = [0.001, 0.1, 2.0, 1000.0][scale]
+  expect_no_change(settings, Outcomes(guess, width), value % 2 == 1)
+  expect_no_change(settings, Counts(guess, width), value * value)
+  expect_no_change(settings, Measurements(guess, width, 1.0), F64(value * value))
+}
+
+test "a model of your own that learns nothing never announces a change" (settings: Settings) {
+  expect announced(settings.detector(Blind {}), List.filled_by(200, at => at >= 100)).is_empty()
+}
+
+// Each run is of one value. A start that's well inside a run is one that the values don't show.
+fn expect_changes_only_between_runs<M: Model>(take model: M, even: M.Value, odd: M.Value) {
+  var rng = random.new(each(0..12)), values = List<M.Value>(), edges = List<Int>()
+  for run in 0..7 {
+    edges.push(values.size)
+    length = if run == 6 { 1500 } else if rng.chance(0.5) { 1 + rng.below(6) } else { 700 }
+    values.grow_by(length, if run % 2 == 0 { even } else { odd })
+  }
+
+  for change in announced(Detector.new(model, 100.0), values) {
+    expect edges.any(edge => (change.start - edge).abs() <= 5)
+  }
+}
+
+test "no change is announced inside a run of one value, before or after a real change" {
+  match each("outcomes", "counts", "measurements") {
+    "outcomes" => expect_changes_only_between_runs(Outcomes(0.01), false, true)
+    "counts" => expect_changes_only_between_runs(Counts(0.01), 0, 1)
+    else => expect_changes_only_between_runs(Measurements(0.0, 0.1, 1.0), 0.0, 5.0)
+  }
+}
+
+// Returns the average number of announcements in 20 streams of 5,000 values.
+fn false_alarms<M: Model>(model: M, draw: fn(edit random.Rng) -> M.Value) -> F64 {
+  var rng = random.new(1), total = 0
+  for _ in 0..20 {
+    values = List.filled_by(5000, _ => draw(edit rng))
+    total += announced(Detector.new(model, 100.0), values).size
+  }
+
+  F64(total) / 20.0
+}
+
+test "steady rare counts seldom raise an alarm" {
+  expect false_alarms(Counts(0.05), (edit rng) => poisson(edit rng, 0.05)) <= 3.0
+}
+
+test "steady rare outcomes seldom raise an alarm" {
+  expect false_alarms(Outcomes(0.05, weight: 20.0), (edit rng) => rng.chance(0.05)) <= 3.0
+}
+
+// The rest are changes that the values do show, which mustn't be lost to the need for evidence.
+
+test "rare counts that become common are announced promptly" {
+  values = List.filled_by(1100, at => Int(if at < 1000 { at % 20 == 9 } else { at % 2 == 0 }))
+  changes = announced(Detector.new(Counts(0.05), 100.0), values)
+  expect changes.map(change => change.start) == [1000]
+  expect changes[0].confirmed_at <= 1020
+}
+
+test "a shift as small as the noise is announced promptly" {
+  var rng = random.new(1), confirmations = List<Int>()
+  for _ in 0..100 {
+    values = List.filled_by(600, at => rng.normal() + if at < 300 { 20.0 } else { 21.0 })
+    changes = announced(Detector.new(Measurements(20.0, 10.0, 1.0), 250.0), values)
+    found = changes.first_where(change => (change.start - 300).abs() <= 40)
+    confirmations.push(found?.confirmed_at else 600)
+  }
+
+  expect confirmations.count(at => at < 600) >= 97
+  expect confirmations.sorted()[50] <= 332
+}
+
+test "one wild value is a change, however long the calm before it" {
+  var rng = random.new(each(0..3))
+  calm = each(30, 300, 3000)
+  wild = each(28.0, 40.0, 1000.0)
+  readings = List.filled_by(calm + 50, at => if at == calm { wild } else { 20.0 + rng.normal() })
+  changes = announced(Detector.new(Measurements(20.0, 10.0, 1.0), 100.0), readings)
+  expect changes.any(change => calm <= change.start <= calm + 5)
 }

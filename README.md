@@ -50,9 +50,9 @@ measurements.
 | Setting of `Detector.new` | Default | Meaning |
 |-|-|-|
 | `expected_gap` | | The average number of observations between changes |
-| `max_hypotheses` | 200 | How many possible starts to keep. Memory and the time for each value grow with this, and not with the stream. At 200, a value takes about 12 µs |
+| `max_hypotheses` | 200 | How many possible starts to keep. Memory and the time for each value grow with this, and not with the stream. At 200, a value takes about 13 µs |
 | `min_support` | 0.9 | The probability that a change has to hold, from 0.5 to under 1 |
-| `confirmation_period` | 5 | For how many observations in a row it has to hold that |
+| `confirmation_period` | 5 | For how many observations in a row it has to hold that, and its evidence |
 
 | Call or field | What it gives |
 |-|-|
@@ -69,9 +69,19 @@ A bad setting fails with `InvalidSetting`, and a bad value, such as a NaN, with 
 
 **Changes.** A change's support is the probability of a range of starts, since neighboring ones
 share it. The range runs from just after the previous change's to the observation where the support
-became enough, and `change.start` is the best start in it. A change *holds* while it has `min_support`
-and its best start is more probable than every start before its range. A regime that ends before its
-change is confirmed isn't announced.
+became enough, and `change.start` is the best start in it. A change *holds* while it has `min_support`,
+its best start is more probable than every start before its range, and it has evidence. A regime that
+ends before its change is confirmed isn't announced.
+
+**Evidence.** Probability can come from `expected_gap` alone, so the values have to show a change too.
+They must be at least 100 times as likely with a new regime as they are if the last announced one
+goes on, or the first. The new regime can begin at the best start, or up to a `confirmation_period`
+before it, which is how one wild value can be a change. NOTES.md has the exact rule.
+
+Noise can still reach 100, and a real change that never does isn't announced, however probable it is.
+That happens if it's slight, or if there are too few values before it to compare with. Only
+announcements need evidence. `most_likely`, `relevant_past` and the predictions go by probability,
+so for rare events they're best with a gap that's long enough to hold ten or more of them.
 
 **Some settings announce nothing.** A newer change is always possible, and takes support from the one
 that's waiting. So keep `confirmation_period` to at most 1 + `expected_gap` × (1 − `min_support`).
@@ -79,11 +89,19 @@ Past that, even a blatant change may never be announced. With the default period
 then yeses isn't announced at a gap of 100 and a support of 0.99, or at a gap of 10 and a support of
 0.9.
 
-**Noise is sometimes announced.** In trials on steady streams with the defaults and gaps of 100 or
-more, that was at most once in 100 expected gaps for measurements, and once in 10 for outcomes. It's
-far more often if a regime's values say little about it, since the detector then goes by
-`expected_gap`. With `Counts(0.01)` and a gap of 100, a stream of zeros has a change announced every
-180 values. So for rare events, choose a gap that's long enough to hold ten or more of them.
+**Noise is sometimes announced.** These are the false alarms in 100 expected gaps, in trials of a
+million steady values each, with the other settings at their defaults.
+
+| Model | Values | Gap of 100 | Gap of 1,000 |
+|-|-|-|-|
+| `Measurements(20.0, 10.0, 1.0)` | 20 ± 1 | 0.2 | 0.2 |
+| `Measurements(20.0, 1.0, 1.0)` | 20 ± 1 | 2.0 | 1.6 |
+| `Counts(5.0)` | A mean of 5 | 1.1 | 0.9 |
+| `Counts(0.5)` | A mean of 0.5 | 3.2 | 2.1 |
+| `Counts(0.05)` | A mean of 0.05 | 1.2 | 0.9 |
+| `Outcomes()` | 50% yeses | 3.4 | 2.3 |
+| `Outcomes(0.05, weight: 20.0)` | 5% yeses | 1.6 | 2.0 |
+| `Outcomes(0.01)` | 1% yeses | 0.5 | 1.7 |
 
 **Pruning.** Once the set is full, each value drops one hypothesis and rescales the others to add up
 to 1. It spares the newest quarter, and up to a quarter more that are *bridges*: their older neighbor
@@ -103,8 +121,11 @@ For all three models, on any stream:
 - For every length up to the longest hypothesis's, there's one within a factor of two. That's proved
   for the first 33 million values at the default `max_hypotheses`. Each 8 more or fewer doubles or
   halves that, and it takes at least 8.
-- A change is announced only when its range of starts has had `min_support` at every observation of
-  a whole confirmation period. One that holds for the whole period is announced on time.
+- A change is announced only when its range of starts has had both `min_support` and evidence at every
+  observation of a whole confirmation period. One that holds for the whole period is announced on
+  time. If starts tie for the best, that supposes evidence for each.
+- Evidence is weighed against a summary of exactly the values since the last announced start, or
+  since the first value.
 - A change's `support` is the probability of its range when it's confirmed, and no start in that
   range is then more probable than its `start`. Every start before the range is less probable.
 - No start counts toward two announcements, and each announced start is later than the one before.
@@ -118,7 +139,8 @@ For all three models, on any stream:
   they were given.
 
 **Where the proofs stop.**
-- They take the probabilities as the detector works them out, and don't show that those are right.
+- They take the probabilities and each start's evidence as the detector works them out, and don't
+  show that those are right.
 - They tell changes apart by their ranges of starts. Noise soon after a real change can still be
   announced as another, most often with a short gap or a low `min_support`.
 - The second sentence about `relevant_past` supposes that no probability is negative, and that their
@@ -131,6 +153,9 @@ For all three models, on any stream:
   way of cutting up a short stream, and with a plain version of pruning. They still add up to 1
   after a million values. Rounding does spoil them if a model is nearly certain of a rate and a count
   is absurdly far from it, as with `Counts(5.0, spread: 1e-9)` and the largest Int.
+- That the evidence is right. Announcements of outcomes are compared with a plain version that works
+  it out from whole runs of values.
+- That steady streams seldom raise an alarm, and that values that are all the same never do.
 - The predictions and `log_likelihood`, against Bayes' rule and each other.
 - That the running mean and squared deviations stay close to the exact ones.
 - That `change.start` is the earlier of two equal starts.

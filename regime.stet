@@ -5,6 +5,7 @@ pub module
 import ./inference/beliefs { Beliefs, Capacity, ExpectedGap, most_probable }
 import ./inference/blend
 import ./inference/confirmation { Confirmer, Guess, MinSupport, Period }
+import ./inference/evidence { Evidence }
 import ./inference/mass { is_sound, mass_through, share_through }
 import ./models/counts
 import ./models/measurements
@@ -42,6 +43,7 @@ pub data Update {
 
 pub type Detector<M: Model> {
   beliefs: Beliefs<M>,
+  evidence: Evidence<M>,
   confirmer: Confirmer,
   pub readonly last_change: Change? = none,
 
@@ -51,10 +53,18 @@ pub type Detector<M: Model> {
   claim @confirmer.observed == @beliefs.observed
   claim identical(@last_change, @confirmer.announced.last())
 
+  // Evidence is credited to the right starts, and weighed against the regime that was last
+  // announced.
+  claim @evidence.is_for(@beliefs.hypotheses)
+  claim known_start(@last_change) <= @beliefs.observed
+    and identical(@evidence.values, @beliefs.history[known_start(@last_change)..])
+
+spec fn known_start(last_change: Change?) -> Int { last_change?.start else 0 }
+
 // `expected_gap` is the number of observations that you expect between changes, on average.
 // `max_hypotheses` bounds the memory, and the work for each value.
-// A change is announced once its probability has been at least `min_support` for
-// `confirmation_period` observations in a row.
+// A change is announced once its probability has been at least `min_support`, and the values have
+// clearly favored it over no change, for `confirmation_period` observations in a row.
 pub fn Detector.new(
   take model: M,
   expected_gap: F64,
@@ -91,7 +101,11 @@ pub fn Detector.new(
   period = Period.of(confirmation_period)
     else fail InvalidSetting { name: "confirmation_period", allowed: "at least 1" }
 
-  Detector { beliefs: Beliefs.new(model, gap, capacity), confirmer: Confirmer.new(support, period) }
+  Detector {
+    beliefs: Beliefs.new(model, gap, capacity),
+    evidence: Evidence.new(),
+    confirmer: Confirmer.new(support, period),
+  }
 }
 
 // Takes in the next value.
@@ -103,7 +117,7 @@ pub fn Detector.observe(edit self, value: M.Value) -> ignorable Update fails Inv
   claim @beliefs.capacity == old @beliefs.capacity and @confirmer.period == old @confirmer.period
   claim @confirmer.min_support == old @confirmer.min_support
   claim if succeeds {
-    unpruned = (old @beliefs).reweighed(value)
+    unpruned = (old @beliefs).reweighed(value, (old @beliefs).log_likelihoods(value))
     identical(@beliefs.history, old @beliefs.history + [value])
       and beliefs.keeps_the_best(unpruned, @hypotheses())
       and beliefs.drops_only_the_least_useful(unpruned, @hypotheses())
@@ -111,9 +125,18 @@ pub fn Detector.observe(edit self, value: M.Value) -> ignorable Update fails Inv
       and identical(@total_discarded, old @total_discarded + result.discarded)
   }
 
-  // The confirmer judges the real probabilities, and the caller hears of just what it announces.
+  // The confirmer judges the real probabilities and evidence, and the caller hears of just what it
+  // announces.
   claim if succeeds {
-    identical(@confirmer.history, old @confirmer.history + [guesses(@beliefs.hypotheses)])
+    log_likelihoods = (old @beliefs).log_likelihoods(value)
+    weighed = (old @evidence).extended(
+      @beliefs.model,
+      value,
+      old @observed(),
+      log_likelihoods,
+      @hypotheses(),
+    )
+    identical(@confirmer.history, old @confirmer.history + [guesses(@hypotheses(), weighed)])
       and identical(
         @confirmer.announced,
         if result.change is some(change) {
@@ -124,21 +147,38 @@ pub fn Detector.observe(edit self, value: M.Value) -> ignorable Update fails Inv
       )
   }
 
-  if not M.accepts(value) { fail InvalidValue { position: @observed() } }
-  discarded = @beliefs.observe(value)
+  position = @observed()
+  if not M.accepts(value) { fail InvalidValue { position } }
+
+  // These are much of the work, so the probabilities and the evidence share them.
+  log_likelihoods = @beliefs.log_likelihoods(value)
+  discarded = @beliefs.observe(value, log_likelihoods)
   @total_discarded += discarded
-  change = @confirmer.observe(guesses(@beliefs.hypotheses))
-  if change is not none { @last_change = change }
+  @evidence =
+    @evidence.extended(@beliefs.model, value, position, log_likelihoods, @beliefs.hypotheses)
+
+  change = @confirmer.observe(guesses(@beliefs.hypotheses, @evidence))
+  if change is some(confirmed) {
+    @last_change = confirmed
+    @evidence = Evidence.after_change(confirmed.start, @beliefs)
+  }
+
   Update { change, discarded }
 }
 
-fn guesses<Summary: Owned + Copy>(hypotheses: [Hypothesis<Summary>]) -> List<Guess> {
+fn guesses<M: Model>(hypotheses: [Hypothesis<M.Summary>], evidence: Evidence<M>) -> List<Guess> {
   claim result.size == hypotheses.size
   claim every at, each in hypotheses {
-    result[at].start == each.start and identical(result[at].probability, each.probability())
+    result[at].start == each.start
+      and identical(result[at].probability, each.probability())
+      and result[at].has_evidence == evidence.favors(at)
   }
 
-  hypotheses.map(each => Guess { start: each.start, probability: each.probability() })
+  List.filled_by(hypotheses.size, at => Guess {
+    start: hypotheses[at].start,
+    probability: hypotheses[at].probability(),
+    has_evidence: evidence.favors(at),
+  })
 }
 
 // Returns the number of values so far, which is also the position of the next one.

@@ -63,14 +63,24 @@ pub fn Beliefs.hazard(self) -> F64 {
   if @observed == 0 { 1.0 } else { 1.0 / @expected_gap }
 }
 
-// Takes in a value, and returns the probability that was discarded to make room.
-pub fn Beliefs.observe(edit self, value: M.Value) -> F64 {
-  claim identical(@history, old @history + [value])
-  claim keeps_the_best((old self).reweighed(value), @hypotheses)
-  claim drops_only_the_least_useful((old self).reweighed(value), @hypotheses)
-  claim reports_the_loss((old self).reweighed(value), @hypotheses, result)
+// Returns how well each hypothesis predicted the value, and then how well a new regime did.
+pub fn Beliefs.log_likelihoods(self, value: M.Value) -> List<F64> {
+  claim result.size == @hypotheses.size + 1
 
-  var hypotheses = @reweighed(value)
+  @hypotheses.map(each => @model.log_likelihood(each.summary, value))
+    + [@model.log_likelihood(M.empty_summary(), value)]
+}
+
+// Takes in a value, and returns the probability that was discarded to make room.
+pub fn Beliefs.observe(edit self, value: M.Value, log_likelihoods: [F64]) -> F64 {
+  spec unpruned = (old self).reweighed(value, log_likelihoods)
+
+  claim identical(@history, old @history + [value])
+  claim keeps_the_best(unpruned, @hypotheses)
+  claim drops_only_the_least_useful(unpruned, @hypotheses)
+  claim reports_the_loss(unpruned, @hypotheses, result)
+
+  var hypotheses = @reweighed(value, log_likelihoods)
   discarded = prune(edit hypotheses, @capacity)
   @hypotheses = hypotheses
   @observed += 1
@@ -79,7 +89,11 @@ pub fn Beliefs.observe(edit self, value: M.Value) -> F64 {
 }
 
 // Reweighs each hypothesis by how well it predicted the value, and adds one that starts with it.
-pub fn Beliefs.reweighed(self, value: M.Value) -> List<Hypothesis<M.Summary>> {
+pub fn Beliefs.reweighed(
+  self,
+  value: M.Value,
+  log_likelihoods: [F64],
+) -> List<Hypothesis<M.Summary>> {
   claim result.size == @hypotheses.size + 1
   claim result[@hypotheses.size].start == @observed
   claim every at, each in @hypotheses { result[at].start == each.start }
@@ -89,18 +103,16 @@ pub fn Beliefs.reweighed(self, value: M.Value) -> List<Hypothesis<M.Summary>> {
 
   hazard = @hazard()
   log_survival = (-hazard).log1p()
-  var hypotheses = @hypotheses.map(each => Hypothesis {
-    start: each.start,
-    summary: M.extended(each.summary, value),
-    log_probability: each.log_probability
-      + log_survival
-      + @model.log_likelihood(each.summary, value),
+  var hypotheses = List.filled_by(@hypotheses.size, at => Hypothesis {
+    start: @hypotheses[at].start,
+    summary: M.extended(@hypotheses[at].summary, value),
+    log_probability: @hypotheses[at].log_probability + log_survival + log_likelihoods[at],
   })
 
   hypotheses.push(Hypothesis {
     start: @observed,
     summary: M.extended(M.empty_summary(), value),
-    log_probability: hazard.ln() + @model.log_likelihood(M.empty_summary(), value),
+    log_probability: hazard.ln() + log_likelihoods[@hypotheses.size],
   })
 
   normalize(edit hypotheses)

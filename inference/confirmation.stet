@@ -7,13 +7,17 @@
 //
 // The starts after an announced change always hold a little probability each, and together that can
 // be enough support. So a range also needs a start that beats every earlier one.
+//
+// Probability can come from the expected gap alone, so the best start needs evidence in the values
+// too. After a wild value, the best start is the return to normal, and the evidence belongs to the
+// brief regime before it. That's too short to be announced itself, so its evidence counts as well.
 
 // Below a half, a later start would more likely replace a change than follow it, so the same change
 // would often be announced again. A support of 1 is only ever reached by rounding.
 pub type MinSupport = F64 where 0.5 <= it < 1.0
 pub type Period = Int where it >= 1
 
-pub data Guess { start: Size, probability: F64 }
+pub data Guess { start: Size, probability: F64, has_evidence: Bool }
 
 // A confirmed change. Positions count observations from 0.
 pub data Change {
@@ -48,6 +52,7 @@ pub type Confirmer {
   claim if @supported_since is some(since) {
     since < @observed < since + @period and every at in since..@observed {
       total_between(@history[at], @earliest_start, since) >= @min_support
+        and is_shown(@history[at], @earliest_start, since, @period)
     }
   }
 
@@ -57,6 +62,17 @@ pub type Confirmer {
       and every at in change.supported_since..=change.confirmed_at {
         total_between(@history[at], change.earliest_start, change.supported_since) >= @min_support
       }
+  }
+
+  // It had evidence at every one of them too, and at the last, that's for the start that it
+  // reports.
+  claim every change in @announced {
+    every at in change.supported_since..=change.confirmed_at {
+      is_shown(@history[at], change.earliest_start, change.supported_since, @period)
+    }
+  }
+  claim every change in @announced {
+    has_evidence_for(@history[change.confirmed_at], change.earliest_start, change.start, @period)
   }
 
   // It reports the support that its range had when it was confirmed, and the best start in it then.
@@ -117,12 +133,12 @@ pub fn Confirmer.observe(edit self, guesses: [Guess]) -> Change? {
     == if result is some(change) { change.supported_since + 1 } else { old @earliest_start }
 
   // A change that holds is never ignored: it's announced, or it waits with its time intact.
-  claim if is_change(guesses, old @earliest_start, old @observed, @min_support) {
+  claim if is_change(guesses, old @earliest_start, old @observed, @min_support, @period) {
     result is not none or @supported_since is not none
   }
 
   claim if old @supported_since is some(since)
-      and is_change(guesses, old @earliest_start, since, @min_support) {
+      and is_change(guesses, old @earliest_start, since, @min_support, @period) {
     if @observed == since + @period { result is not none } else { @supported_since == since }
   }
 
@@ -130,9 +146,9 @@ pub fn Confirmer.observe(edit self, guesses: [Guess]) -> Change? {
   @observed += 1
   @history = proof_only(@history + [guesses])
   @supported_since = if @supported_since is some(since)
-      and holds(guesses, @earliest_start, since, @min_support) {
+      and holds(guesses, @earliest_start, since, @min_support, @period) {
     since
-  } else if holds(guesses, @earliest_start, now, @min_support) {
+  } else if holds(guesses, @earliest_start, now, @min_support, @period) {
     now
   } else {
     none
@@ -156,8 +172,43 @@ pub fn Confirmer.observe(edit self, guesses: [Guess]) -> Change? {
 }
 
 // Says whether the starts from `first` to `last` count as a change, at this observation.
-fn holds(guesses: [Guess], first: Int, last: Int, min_support: F64) -> Bool {
-  claim result == is_change(guesses, first, last, min_support)
+fn holds(guesses: [Guess], first: Int, last: Int, min_support: F64, period: Period) -> Bool {
+  claim if is_change(guesses, first, last, min_support, period) { result }
+  claim if result {
+    is_probable(guesses, first, last, min_support)
+      and has_evidence_for(guesses, first, best_start(guesses, first, last), period)
+  }
+
+  if not has_support(guesses, first, last, min_support) { return false }
+  best = best_start(guesses, first, last)
+  guesses.any(guess => guess.has_evidence and max(first, best - period) <= guess.start <= best)
+}
+
+// If several starts tie for the best, this asks for evidence for each.
+spec fn is_change(guesses: [Guess], first: Int, last: Int, min_support: F64, period: Int) -> Bool {
+  is_probable(guesses, first, last, min_support) and every start in first..=last {
+    if is_best_start(guesses, first, last, start) {
+      has_evidence_for(guesses, first, start, period)
+    }
+  }
+}
+
+// There's evidence for a best start from `first` to `last`.
+spec fn is_shown(guesses: [Guess], first: Int, last: Int, period: Int) -> Bool {
+  any start in first..=last {
+    is_best_start(guesses, first, last, start) and has_evidence_for(guesses, first, start, period)
+  }
+}
+
+// The values favor this start, or one in its range that's at most a period before it.
+spec fn has_evidence_for(guesses: [Guess], first: Int, start: Int, period: Int) -> Bool {
+  any guess in guesses {
+    guess.has_evidence and guess.start >= first and 0 <= start - guess.start <= period
+  }
+}
+
+fn has_support(guesses: [Guess], first: Int, last: Int, min_support: F64) -> Bool {
+  claim result == is_probable(guesses, first, last, min_support)
 
   var rival = 0.0
   for at, guess in guesses {
@@ -173,7 +224,7 @@ fn holds(guesses: [Guess], first: Int, last: Int, min_support: F64) -> Bool {
     and guesses.any(guess => first <= guess.start <= last and guess.probability > rival)
 }
 
-spec fn is_change(guesses: [Guess], first: Int, last: Int, min_support: F64) -> Bool {
+spec fn is_probable(guesses: [Guess], first: Int, last: Int, min_support: F64) -> Bool {
   total_between(guesses, first, last) >= min_support and beats_earlier_starts(guesses, first, last)
 }
 

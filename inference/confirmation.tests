@@ -1,18 +1,28 @@
-// Each item of the script is one observation's guesses, as pairs of a start and a probability. Ten
-// observations with no sign of a change come first, so the script begins at position 10.
-fn announced(period: Period, script: [List<(Size, F64)>]) -> List<Change> {
+// Each item of the script is one observation's guesses. Ten observations with no sign of a change
+// come first, so the script begins at position 10.
+fn announced_for(period: Period, script: [List<Guess>]) -> List<Change> {
   var confirmer = Confirmer.new(0.75, period)
-  for _ in 0..10 {
-    expect confirmer.observe([Guess { start: 0, probability: 1.0 }]) is none
-  }
+  for _ in 0..10 { expect confirmer.observe([unfavored(0, 1.0)]) is none }
 
   var changes = List<Change>()
-  for pairs in script {
-    guesses = pairs.map(((start, probability)) => Guess { start, probability })
+  for guesses in script {
     if confirmer.observe(guesses) is some(change) { changes.push(change) }
   }
 
   changes
+}
+
+fn favored(start: Size, probability: F64) -> Guess {
+  Guess { start, probability, has_evidence: true }
+}
+
+fn unfavored(start: Size, probability: F64) -> Guess {
+  Guess { start, probability, has_evidence: false }
+}
+
+// The guesses are pairs of a start and a probability, and all have evidence.
+fn announced(period: Period, script: [List<(Size, F64)>]) -> List<Change> {
+  announced_for(period, script.map(pairs => pairs.map(((start, chance)) => favored(start, chance))))
 }
 
 fn timeline(period: Period, starts: [Size]) -> List<(Size, Size)> {
@@ -28,6 +38,25 @@ test "a change is announced on the last observation of its period, and only then
 
 test "a lapse in support starts the period again" {
   expect timeline(3, [8, 8, 0, 8, 8, 8]) == [(8, 15)]
+}
+
+test "a lapse in evidence starts the period again" {
+  script = [true, true, false, true, true, true].map(has_evidence => {
+    [Guess { start: 8, probability: 1.0, has_evidence }].list()
+  })
+
+  expect announced_for(3, script).map(change => change.confirmed_at) == [15]
+}
+
+test "evidence counts if it's for the best start, or one at most a period before it" {
+  other = each(5, 6, 7, 9)
+  guesses = [unfavored(8, 0.875), favored(other, 0.125)].sorted_by(guess => guess.start)
+  expect announced_for(2, [guesses, guesses]).size == Int(other is 6 | 7)
+}
+
+test "evidence for an announced change doesn't count toward the next" {
+  script: List<List<Guess>> = [[favored(10, 1.0)], [favored(10, 0.125), unfavored(11, 0.875)]]
+  expect announced_for(1, script).map(change => change.start) == [10]
 }
 
 test "a newer change doesn't inherit the time that an older one has held" {

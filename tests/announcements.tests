@@ -4,14 +4,38 @@
 import random
 import regime { Change, Detector, Outcomes }
 
+// The chance that one regime has just these outcomes, if every chance of a yes is equally likely.
+fn chance_of(run: [Bool]) -> F64 {
+  yeses = run.count(is_yes => is_yes)
+  (
+    F64(yeses + 1).ln_gamma() + F64(run.size - yeses + 1).ln_gamma() - F64(run.size + 2).ln_gamma()
+  ).exp()
+}
+
+// The evidence for a start, as NOTES.md gives it. It uses whole runs of values, and no summary.
+fn plain_evidence(values: [Bool], start: Int, last_change: Change?) -> F64 {
+  known = last_change?.start else 0
+  first = max(start, (last_change?.confirmed_at else -1) + 1)
+  if_changed = chance_of(values[start..]) / chance_of(values[start..first])
+  if_changed / (chance_of(values[known..]) / chance_of(values[known..first]))
+}
+
 // Each row holds the probability of every start after one value, with 0 for those that were pruned.
-fn plain_changes(rows: [List<F64>], min_support: F64, period: Int) -> List<Change> {
+fn plain_changes(values: [Bool], rows: [List<F64>], min_support: F64, period: Int) -> List<Change> {
   var changes = List<Change>(), earliest = 1, since = 1
   while since + period <= rows.size {
     end = since + period
     lapse = rows[since..end].find_where(row => {
       best = row[..since + 1].find_max_by(chance => chance) else panic("a row isn't empty")
-      row[earliest..since + 1].sum() < min_support or best < earliest
+      if row[earliest..since + 1].sum() < min_support or best < earliest { return true }
+      for start in max(earliest, best - period)..=best {
+        evidence = plain_evidence(values[..row.size], start, changes.last())
+
+        // 22 yeses and 2 noes make exactly 100, which ln_gamma's rounding would put just under.
+        if row[start] > 0.0 and evidence >= 100.0 - 1e-9 { return false }
+      }
+
+      true
     })
 
     if lapse is some(held) {
@@ -56,11 +80,16 @@ fn expect_plain_changes(
     rows.push(row)
   }
 
-  expect changes == plain_changes(rows, min_support, period)
+  expect changes == plain_changes(values, rows, min_support, period)
   changes.size
 }
 
 test "announcements agree with the plain version" (values: List<Bool>) {
+  _ = expect_plain_changes(values, 8.0, each(1, 3, 200), each(0.5, 0.9), each(1, 3))
+}
+
+test "announcements agree with the plain version when the evidence is exactly enough" {
+  values = List.filled(22, true) + List.filled(2, false)
   _ = expect_plain_changes(values, 8.0, each(1, 3, 200), each(0.5, 0.9), each(1, 3))
 }
 

@@ -27,6 +27,14 @@ test "a burst of failures is two changes, and the quiet on either side is none" 
   expect changes[0].confirmed_at <= 1008 and changes[1].confirmed_at <= 1060
 }
 
+test "the evidence has to reach 100, as in the example in NOTES.md" {
+  // The ratio is 99.5 after 197 noes, and 100.5 after 199.
+  noes = each(197, 199)
+  detector = Detector.new(Outcomes(0.01), 100.0, confirmation_period: 1)
+  changes = announced(detector, List.filled(noes, false) + [true])
+  expect changes.map(change => change.start) == if noes == 199 { [199].list() } else { [] }
+}
+
 type Pick = Int where 0 <= it <= 3
 type Settings { gap: Pick, capacity: Pick, support: Pick, period: Pick }
 

@@ -124,6 +124,8 @@ For all three models, on any stream:
 - A change is announced only when its range of starts has had both `min_support` and evidence at every
   observation of a whole confirmation period. One that holds for the whole period is announced on
   time. If starts tie for the best, that supposes evidence for each.
+- Nothing is announced while the values are all the same, whatever the settings. That holds from the
+  first value on, and from the last announced start on.
 - Evidence is weighed against a summary of exactly the values since the last announced start, or
   since the first value.
 - A change's `support` is the probability of its range when it's confirmed, and no start in that
@@ -146,7 +148,9 @@ For all three models, on any stream:
 - The second sentence about `relevant_past` supposes that no probability is negative, and that their
   total is positive and finite. That's only tested, since the prover can't follow `exp`.
 - They're about calls that return, and don't rule out a panic.
-- They don't cover a model of your own.
+- They don't cover a model of your own. If it follows Bayes' rule for independent values, then those
+  that are all the same are no evidence, apart from rounding. To rule that out too, give it the
+  optional member `are_surely_equal`.
 
 ## What's only tested
 - That the probabilities and the rescaling are right. They're compared with Bayes' rule over every
@@ -155,7 +159,7 @@ For all three models, on any stream:
   is absurdly far from it, as with `Counts(5.0, spread: 1e-9)` and the largest Int.
 - That the evidence is right. Announcements of outcomes are compared with a plain version that works
   it out from whole runs of values.
-- That steady streams seldom raise an alarm, and that values that are all the same never do.
+- That steady streams seldom raise an alarm.
 - The predictions and `log_likelihood`, against Bayes' rule and each other.
 - That the running mean and squared deviations stay close to the exact ones.
 - That `change.start` is the earlier of two equal starts.

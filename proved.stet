@@ -3,6 +3,10 @@
 
 import ./regime { Counts, Detector, Measurements, Model, Outcomes, Update }
 
+claim every a: F64, b: F64 { Measurements.are_surely_equal(a, b) == (a == b) }
+claim every a: Int, b: Int { Counts.are_surely_equal(a, b) == (a == b) }
+claim every a: Bool, b: Bool { Outcomes.are_surely_equal(a, b) == (a == b) }
+
 pub fn new_for_measurements(
   model: Measurements,
   gap: F64,

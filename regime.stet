@@ -56,10 +56,15 @@ pub type Detector<M: Model> {
   // Evidence is credited to the right starts, and weighed against the regime that was last
   // announced.
   claim @evidence.is_for(@beliefs.hypotheses)
-  claim known_start(@last_change) <= @beliefs.observed
-    and identical(@evidence.values, @beliefs.history[known_start(@last_change)..])
+  claim @evidence.known_start == (@last_change?.start else 0)
+  claim @evidence.known_start <= @beliefs.observed
+    and identical(@evidence.values, @beliefs.history[@evidence.known_start..])
+  claim identical(@evidence.latest, @beliefs.history.last())
+  claim @evidence.varied_at == 0 or varies_at<M>(@beliefs.history, @evidence.varied_at)
 
-spec fn known_start(last_change: Change?) -> Int { last_change?.start else 0 }
+spec fn varies_at<M: Model>(values: [M.Value], at: Int) -> Bool {
+  0 < at < values.size and not M.are_surely_equal(values[at - 1], values[at])
+}
 
 // `expected_gap` is the number of observations that you expect between changes, on average.
 // `max_hypotheses` bounds the memory, and the work for each value.
@@ -147,6 +152,13 @@ pub fn Detector.observe(edit self, value: M.Value) -> ignorable Update fails Inv
       )
   }
 
+  // Nothing is announced while the values are all the same, from the first or the last change on.
+  claim if succeeds and result.change is not none {
+    any at in ((old @last_change)?.start else 0) + 1..@observed() {
+      varies_at<M>(@beliefs.history, at)
+    }
+  }
+
   position = @observed()
   if not M.accepts(value) { fail InvalidValue { position } }
 
@@ -159,8 +171,10 @@ pub fn Detector.observe(edit self, value: M.Value) -> ignorable Update fails Inv
 
   change = @confirmer.observe(guesses(@beliefs.hypotheses, @evidence))
   if change is some(confirmed) {
+    prove @evidence.varied_at > @evidence.known_start
+      and varies_at<M>(@beliefs.history, @evidence.varied_at)
     @last_change = confirmed
-    @evidence = Evidence.after_change(confirmed.start, @beliefs)
+    @evidence = @evidence.after_change(confirmed.start, @beliefs)
   }
 
   Update { change, discarded }

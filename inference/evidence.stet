@@ -16,12 +16,18 @@ const log_of_enough = (100.0).ln()
 pub data Tally { start: Size, log_ratio: F64 }
 
 pub type Evidence<M: Model> {
+  // The regime that would be going on.
+  pub readonly known_start: Size = 0,
   pub readonly unchanged: M.Summary,
+
+  // The latest value, and the last position whose value differed from the one before, or 0.
+  pub readonly latest: M.Value? = none,
+  pub readonly varied_at: Size = 0,
 
   // There's one for each hypothesis, in the same order.
   pub readonly tallies: List<Tally> = [],
 
-  // The values of the regime that would be going on. Only proofs see these.
+  // The values from `known_start` on. Only proofs see these.
   pub readonly values: ProofOnly<List<M.Value>> = proof_only([]),
 }
   // A user's model needn't say what summarizes no values.
@@ -34,13 +40,17 @@ pub type Evidence<M: Model> {
 pub fn Evidence.new() -> Evidence<M> { Evidence { unchanged: M.empty_summary() } }
 
 // Starts afresh, against the regime that has just been announced.
-pub fn Evidence.after_change(start: Size, beliefs: Beliefs<M>) -> Evidence<M> {
+pub fn Evidence.after_change(self, start: Size, beliefs: Beliefs<M>) -> Evidence<M> {
   claim result.is_for(beliefs.hypotheses) and identical(result.values, beliefs.history[start..])
+  claim result.known_start == start
+  claim identical(result.latest, @latest) and result.varied_at == @varied_at
 
   announced = beliefs.hypotheses.first_where(each => each.start == start)
     else panic("an announced start has a hypothesis")
 
   Evidence {
+    ..self,
+    known_start: start,
     unchanged: announced.summary,
     tallies: beliefs.hypotheses.map(each => Tally { start: each.start, log_ratio: 0.0 }),
     values: proof_only(beliefs.history[start..]),
@@ -59,8 +69,12 @@ pub fn Evidence.extended(
 ) -> Evidence<M> {
   claim if (old self).lacks_one_at_most(position, kept) { result.is_for(kept) }
   claim identical(result.values, (old self).values + [value])
+  claim result.known_start == (old self).known_start and identical(result.latest, some(value))
+  claim result.varied_at
+    == if (old self).is_repeat(value) { (old self).varied_at } else { position }
 
   if_unchanged = model.log_likelihood(@unchanged, value)
+  varied_at = if @is_repeat(value) { @varied_at } else { position }
   var tallies = take @tallies
   tallies.push(Tally { start: position, log_ratio: 0.0 })
   for at, edit tally in tallies { tally.log_ratio += log_likelihoods[at] - if_unchanged }
@@ -72,10 +86,17 @@ pub fn Evidence.extended(
   }
 
   Evidence {
+    known_start: @known_start,
     unchanged: M.extended(@unchanged, value),
+    latest: value,
+    varied_at,
     tallies,
     values: proof_only((old self).values + [value]),
   }
+}
+
+fn Evidence.is_repeat(self, value: M.Value) -> Bool {
+  @latest is some(latest) and M.are_surely_equal(latest, value)
 }
 
 pub spec fn Evidence.is_for(self, hypotheses: [Hypothesis<M.Summary>]) -> Bool {
@@ -93,5 +114,8 @@ spec fn Evidence.lacks_one_at_most(self, position: Int, kept: [Hypothesis<M.Summ
   }
 }
 
-// Says whether the values clearly favor the start of the hypothesis at this position.
-pub fn Evidence.favors(self, at: Size) -> Bool { @tallies[at].log_ratio >= log_of_enough }
+// Says whether the values clearly favor the start of the hypothesis at this position. Values that
+// are all the same can't, but rounding in huge log likelihoods can make a ratio say that they do.
+pub fn Evidence.favors(self, at: Size) -> Bool {
+  @varied_at > @known_start and @tallies[at].log_ratio >= log_of_enough
+}

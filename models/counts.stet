@@ -62,6 +62,8 @@ pub Counts is Model {
 
   fn accepts(value: Int) -> Bool { value >= 0 }
 
+  fn are_surely_equal(a: Int, b: Int) -> Bool { a == b }
+
   spec fn summarizes(summary: CountSummary, values: [Int]) -> Bool {
     summary.size == values.size and summary.total == values.sum()
   }

@@ -82,6 +82,8 @@ pub Measurements is Model {
 
   fn accepts(value: F64) -> Bool { -max_scale <= value <= max_scale }
 
+  fn are_surely_equal(a: F64, b: F64) -> Bool { a == b }
+
   spec fn summarizes(summary: MeasurementSummary, values: [F64]) -> Bool {
     summary.size == values.size
       and identical((summary.mean, summary.squared_deviations), welford(values))

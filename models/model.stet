@@ -10,6 +10,10 @@ pub trait Model: Owned + Copy {
   // Returns false for a value that the model can't describe. The other members never get one.
   accepts(value: Self.Value) -> Bool
 
+  // Returns true only if the two values are equal. That lets a detector be sure that values which
+  // are all the same are no change, however the likelihoods round. A model may leave it out.
+  are_surely_equal(_a: Self.Value, _b: Self.Value) -> Bool { false }
+
   // Says what it means for a summary to be of exactly these values. Only proofs use it.
   spec summarizes(summary: Self.Summary, values: [Self.Value]) -> Bool
 

@@ -33,6 +33,8 @@ pub Outcomes is Model {
 
   fn accepts(_value: Bool) -> Bool { true }
 
+  fn are_surely_equal(a: Bool, b: Bool) -> Bool { a == b }
+
   spec fn summarizes(summary: OutcomeSummary, values: [Bool]) -> Bool {
     summary.size == values.size and summary.yes_count == values.count(is_yes => is_yes)
   }

@@ -140,3 +140,15 @@ test "one wild value is a change, however long the calm before it" {
   changes = announced(Detector.new(Measurements(20.0, 10.0, 1.0), 100.0), readings)
   expect changes.any(change => calm <= change.start <= calm + 5)
 }
+
+// These counts are so far from what the models expect that rounding alone can make a ratio of 100.
+test "rounding doesn't make a change out of values that are all the same" {
+  (typical, spread, count) = each(
+    (4e17, 1.0, 1_000_000_000_000_000_000),
+    (5e18, 10.0, Int.max_value()),
+    (1e20, 10.0, Int.max_value()),
+  )
+
+  detector = Detector.new(Counts(typical, spread), 10.0, 20, 0.5, 1)
+  expect announced(detector, List.filled(100, count)).is_empty()
+}

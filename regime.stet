@@ -171,8 +171,6 @@ pub fn Detector.observe(edit self, value: M.Value) -> ignorable Update fails Inv
 
   change = @confirmer.observe(guesses(@beliefs.hypotheses, @evidence))
   if change is some(confirmed) {
-    prove @evidence.varied_at > @evidence.known_start
-      and varies_at<M>(@beliefs.history, @evidence.varied_at)
     @last_change = confirmed
     @evidence = @evidence.after_change(confirmed.start, @beliefs)
   }

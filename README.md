@@ -68,9 +68,9 @@ measurements.
 A bad setting fails with `InvalidSetting`, and a bad value, such as a NaN, with `InvalidValue`.
 
 **Changes.** A change's support is the probability of a range of starts, since neighboring ones
-share it. The range runs from just after the previous change's to the observation where the support
-became enough, and `change.start` is the best start in it. A change *holds* while it has `min_support`,
-its best start is more probable than every start before its range, and it has evidence. A regime that
+share it. The range runs from just after the previous change's to the observation where it began
+to hold, and `change.start` is the best start in it. A change *holds* while it has `min_support`, its
+best start is more probable than every start before its range, and it has evidence. A regime that
 ends before its change is confirmed isn't announced.
 
 **Evidence.** Probability can come from `expected_gap` alone, so the values have to show a change too.
@@ -126,7 +126,7 @@ For all three models, on any stream:
   time. If starts tie for the best, that supposes evidence for each.
 - Nothing is announced while the values are all the same, whatever the settings. That holds from the
   first value on, and from the last announced start on.
-- Evidence is weighed against a summary of exactly the values since the last announced start, or
+- The summary that stands for no change is of exactly the values since the last announced start, or
   since the first value.
 - A change's `support` is the probability of its range when it's confirmed, and no start in that
   range is then more probable than its `start`. Every start before the range is less probable.

@@ -2,7 +2,7 @@
 //
 // A change is a range of starts and not a single one, since the probability of a real change is
 // shared among its neighbors, and the best of them keeps moving. The range opens where the previous
-// announcement's ended. It closes at the observation where it gains enough support, because a
+// announcement's ended. It closes at the observation where it begins to hold, because a
 // regime that begins after that most likely follows this change, and isn't another guess at it.
 //
 // The starts after an announced change always hold a little probability each, and together that can

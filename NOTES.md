@@ -4,7 +4,7 @@
 None.
 
 ## Rules that must always hold
-1. Each hypothesis summarizes exactly the observations since its own start.
+1. Each hypothesis summarizes exactly the values taken in since its own start.
 2. The probabilities are those of Bayes' rule, apart from what pruning has discarded, and add up to 1.
 3. There are never more hypotheses than I allowed.
 4. Pruning never removes the most probable hypothesis, and I'm told how much probability it discarded.
@@ -13,8 +13,15 @@ None.
 7. A value that's refused changes nothing.
 8. Given enough hypotheses, pruning doesn't hide a change just because its evidence comes slowly.
 9. A stream whose values are all the same never has a change announced, whatever the settings.
+10. Every accepted value is just one of these: taken in, reported once as an outlier, or still waiting. No more than the longest burst ever wait.
+11. Apart from positions and lengths, the answers are exactly those of a plain detector given only the values taken in.
+12. No change is lost by waiting.
 
 ## Other rules
+- In the rules on evidence, pruning and confirmation, the values, lengths and distances count only values that were taken in.
+- A value is wild if its distance from the mean is more than the limit times the standard deviation, as floats round those two. A user's own model that says which are wild isn't asked about the first value, or with the setting off.
+- A change's `earliest_start` is one more than the last change's `supported_since`, even if the value there was an outlier.
+- `total_discarded` adds up a burst's losses one at a time, as a plain detector would. So it can differ by rounding from the sum of the updates' `discarded`.
 - A change has evidence while its best start has a ratio of at least 100, or another start does that's in its range, has a hypothesis, and is at most `confirmation_period` before the best. Of equally probable starts, the earliest is the best. Rounding decides a ratio of exactly 100.
 - A start's ratio is a product, with a factor A / B for each value from that start on. It leaves out the values up to and including the one that confirmed the last announcement. A is the model's probability, or density, for the value, given the earlier values from that start on. B is the same, given the earlier values from the last announced `start` on, or from 0 if there's none. With `Outcomes(0.01)`, a yes after 199 noes has A = 0.02 / 2 and B = 0.02 / 201, so a start at the yes has a ratio of 100.5.
 - Pruning removes the least probable hypothesis that isn't in the newest quarter or a bridge. A quarter counts the one just added, and is rounded down. In a tie, the earlier start counts as more probable.

@@ -64,6 +64,12 @@ pub Counts is Model {
 
   fn are_surely_equal(a: Int, b: Int) -> Bool { a == b }
 
+  // Where events are rare, a single one is many standard deviations from the mean. So a standard
+  // deviation counts as at least 1.
+  fn is_wild(self, value: Int, expected: Prediction, limit: F64) -> Bool {
+    (F64(value) - expected.mean).abs() > limit * max(expected.standard_deviation(), 1.0)
+  }
+
   spec fn summarizes(summary: CountSummary, values: [Int]) -> Bool {
     summary.size == values.size and summary.total == values.sum()
   }

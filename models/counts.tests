@@ -31,3 +31,15 @@ test "settings that make no sense are refused by name" {
   expect Counts(bad) fails InvalidSetting { name: "typical", .. }
   expect Counts(1.0, bad) fails InvalidSetting { name: "spread", .. }
 }
+
+test "a count is wild if it's past the limit on either side, and not if it's exactly there" {
+  expected = Prediction { mean: 100.0, variance: 100.0 }
+  expect not Counts(1.0).is_wild(each(70, 100, 130), expected, 3.0)
+  expect Counts(1.0).is_wild(each(69, 131), expected, 3.0)
+}
+
+test "in judging a count, a standard deviation under 1 is taken as 1" {
+  expected = Prediction { mean: 0.0, variance: each(0.0, 0.01, 1.0) }
+  expect not Counts(1.0).is_wild(4, expected, 4.0)
+  expect Counts(1.0).is_wild(5, expected, 4.0)
+}

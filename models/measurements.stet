@@ -84,6 +84,10 @@ pub Measurements is Model {
 
   fn are_surely_equal(a: F64, b: F64) -> Bool { a == b }
 
+  fn is_wild(self, value: F64, expected: Prediction, limit: F64) -> Bool {
+    (value - expected.mean).abs() > limit * expected.standard_deviation()
+  }
+
   spec fn summarizes(summary: MeasurementSummary, values: [F64]) -> Bool {
     summary.size == values.size
       and identical((summary.mean, summary.squared_deviations), welford(values))

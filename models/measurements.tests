@@ -35,3 +35,10 @@ test "settings that make no sense are refused by name" {
   expect Measurements(0.0, 1.0, bad) fails InvalidSetting { name: "noise", .. }
   expect Measurements(0.0, 1.0, 0.0) fails InvalidSetting { name: "noise", .. }
 }
+
+test "a value is wild if it's past the limit on either side, and not if it's exactly there" {
+  model = Measurements(0.0, 1.0, 1.0)
+  expected = Prediction { mean: 20.0, variance: 0.25 }
+  expect not model.is_wild(each(18.0, 20.0, 22.0), expected, 4.0)
+  expect model.is_wild(each(17.999, 22.001), expected, 4.0)
+}

@@ -14,6 +14,10 @@ pub trait Model: Owned + Copy {
   // are all the same are no change, however the likelihoods round. A model may leave it out.
   are_surely_equal(_a: Self.Value, _b: Self.Value) -> Bool { false }
 
+  // Says whether the value is more than `limit` standard deviations from what was expected. Only a
+  // detector that sets outliers aside asks. A model may leave it out, and then no value is wild.
+  is_wild(self, _value: Self.Value, _expected: Prediction, _limit: F64) -> Bool { false }
+
   // Says what it means for a summary to be of exactly these values. Only proofs use it.
   spec summarizes(summary: Self.Summary, values: [Self.Value]) -> Bool
 

@@ -27,3 +27,8 @@ test "a weight has to be positive and finite" {
   weight = each(0.0, -1.0, F64.infinity(), F64.nan())
   expect Outcomes(0.5, weight) fails InvalidSetting { name: "weight", .. }
 }
+
+test "a yes or a no is never wild, however surprising it is" {
+  expected = Prediction { mean: each(1e-9, 1.0), variance: 1e-9 }
+  expect not Outcomes().is_wild(each(true, false), expected, 2.0)
+}

@@ -50,14 +50,14 @@ pub type Detector<M: Model> {
   // The sum of every update's `discarded`. On a long stream it can pass 1.
   pub readonly total_discarded: F64 = 0.0,
 }
-  claim @confirmer.observed == @beliefs.observed
+  claim @confirmer.observed == @beliefs.taken
   claim identical(@last_change, @confirmer.announced.last())
 
   // Evidence is credited to the right starts, and weighed against the regime that was last
   // announced.
   claim @evidence.is_for(@beliefs.hypotheses)
   claim @evidence.known_start == (@last_change?.start else 0)
-  claim @evidence.known_start <= @beliefs.observed
+  claim @evidence.known_start <= @beliefs.taken
     and identical(@evidence.values, @beliefs.history[@evidence.known_start..])
   claim identical(@evidence.latest, @beliefs.history.last())
   claim @evidence.varied_at == 0 or varies_at<M>(@beliefs.history, @evidence.varied_at)
@@ -85,7 +85,7 @@ pub fn Detector.new(
       and confirmation_period >= 1)
 
   claim if succeeds {
-    result.beliefs.observed == 0
+    result.beliefs.taken == 0
       and result.total_discarded == 0.0
       and identical(result.beliefs.model, model)
       and result.beliefs.expected_gap == expected_gap
@@ -122,7 +122,8 @@ pub fn Detector.observe(edit self, value: M.Value) -> ignorable Update fails Inv
   claim @beliefs.capacity == old @beliefs.capacity and @confirmer.period == old @confirmer.period
   claim @confirmer.min_support == old @confirmer.min_support
   claim if succeeds {
-    unpruned = (old @beliefs).reweighed(value, (old @beliefs).log_likelihoods(value))
+    unpruned =
+      (old @beliefs).reweighed(value, old @observed(), (old @beliefs).log_likelihoods(value))
     identical(@beliefs.history, old @beliefs.history + [value])
       and beliefs.keeps_the_best(unpruned, @hypotheses())
       and beliefs.drops_only_the_least_useful(unpruned, @hypotheses())
@@ -164,7 +165,7 @@ pub fn Detector.observe(edit self, value: M.Value) -> ignorable Update fails Inv
 
   // These are much of the work, so the probabilities and the evidence share them.
   log_likelihoods = @beliefs.log_likelihoods(value)
-  discarded = @beliefs.observe(value, log_likelihoods)
+  discarded = @beliefs.observe(value, position, log_likelihoods)
   @total_discarded += discarded
   @evidence =
     @evidence.extended(@beliefs.model, value, position, log_likelihoods, @beliefs.hypotheses)
@@ -181,13 +182,13 @@ pub fn Detector.observe(edit self, value: M.Value) -> ignorable Update fails Inv
 fn guesses<M: Model>(hypotheses: [Hypothesis<M.Summary>], evidence: Evidence<M>) -> List<Guess> {
   claim result.size == hypotheses.size
   claim every at, each in hypotheses {
-    result[at].start == each.start
+    result[at].start == each.index
       and identical(result[at].probability, each.probability())
       and result[at].has_evidence == evidence.favors(at)
   }
 
   List.filled_by(hypotheses.size, at => Guess {
-    start: hypotheses[at].start,
+    start: hypotheses[at].index,
     probability: hypotheses[at].probability(),
     has_evidence: evidence.favors(at),
   })
@@ -197,7 +198,7 @@ fn guesses<M: Model>(hypotheses: [Hypothesis<M.Summary>], evidence: Evidence<M>)
 pub fn Detector.observed(self) -> Size {
   claim result == @beliefs.history.size
 
-  @beliefs.observed
+  @beliefs.taken
 }
 
 // Returns every hypothesis, the earliest start first.

@@ -17,6 +17,9 @@ type LogProbability = F64 where it.is_finite()
 // The hypothesis that the current regime's first observation was number `start`, counting from 0.
 pub type Hypothesis<Summary: Owned + Copy> {
   pub readonly start: Size,
+
+  // How many values were taken in before that one. It's `start`, less any outliers before it.
+  pub readonly index: Size,
   pub readonly summary: Summary,
   pub readonly log_probability: LogProbability,
 }
@@ -27,30 +30,31 @@ spec fn is_same_guess<Summary: Owned + Copy>(
   a: Hypothesis<Summary>,
   b: Hypothesis<Summary>,
 ) -> Bool {
-  a.start == b.start and identical(a.summary, b.summary)
+  a.start == b.start and a.index == b.index and identical(a.summary, b.summary)
 }
 
 pub type Beliefs<M: Model> {
   pub readonly model: M,
   pub readonly expected_gap: ExpectedGap,
   pub readonly capacity: Capacity,
-  pub readonly observed: Size = 0,
+  pub readonly taken: Size = 0,
 
   // These are in order of their starts.
   pub readonly hypotheses: List<Hypothesis<M.Summary>> = [],
 
-  // Every value so far. Only proofs see this, so it takes no memory.
+  // Every value taken in so far. Only proofs see this, so it takes no memory.
   pub readonly history: ProofOnly<List<M.Value>> = proof_only([]),
 }
-  claim @history.size == @observed
-  claim @hypotheses.size == min(@observed, @capacity)
+  claim @history.size == @taken
+  claim @hypotheses.size == min(@taken, @capacity)
   claim every i in 0..@hypotheses.size, j in 0..i { @hypotheses[j].start < @hypotheses[i].start }
+  claim is_in_order(@hypotheses)
   claim every each in @hypotheses {
-    each.start < @observed and M.summarizes(each.summary, @history[each.start..])
+    each.index < @taken and M.summarizes(each.summary, @history[each.index..])
   }
 
   // Pruning never leaves a regime with no hypothesis of about its length.
-  claim if has_room_to_cover(@capacity, @observed) { covers_every_length(@hypotheses, @observed) }
+  claim if has_room_to_cover(@capacity, @taken) { covers_every_length(@hypotheses, @taken) }
 
 pub fn Beliefs.new(take model: M, expected_gap: ExpectedGap, capacity: Capacity) -> Beliefs<M> {
   Beliefs { model, expected_gap, capacity }
@@ -58,9 +62,15 @@ pub fn Beliefs.new(take model: M, expected_gap: ExpectedGap, capacity: Capacity)
 
 // Returns the chance that the next value begins a regime. The first value always does.
 pub fn Beliefs.hazard(self) -> F64 {
-  claim if @observed > 0 { result == 1.0 / @expected_gap } else { result == 1.0 }
+  claim if @taken > 0 { result == 1.0 / @expected_gap } else { result == 1.0 }
 
-  if @observed == 0 { 1.0 } else { 1.0 / @expected_gap }
+  if @taken == 0 { 1.0 } else { 1.0 / @expected_gap }
+}
+
+// Returns the hypothesis whose start was announced, which is the one with this index.
+pub fn Beliefs.announced(self, index: Size) -> read Hypothesis<M.Summary> {
+  @hypotheses.first_where(each => each.index == index)
+    else panic("an announced start has a hypothesis")
 }
 
 // Returns how well each hypothesis predicted the value, and then how well a new regime did.
@@ -72,18 +82,20 @@ pub fn Beliefs.log_likelihoods(self, value: M.Value) -> List<F64> {
 }
 
 // Takes in a value, and returns the probability that was discarded to make room.
-pub fn Beliefs.observe(edit self, value: M.Value, log_likelihoods: [F64]) -> F64 {
-  spec unpruned = (old self).reweighed(value, log_likelihoods)
+pub fn Beliefs.observe(edit self, value: M.Value, position: Size, log_likelihoods: [F64]) -> F64 {
+  proved require every each in @hypotheses { each.start < position }
+
+  spec unpruned = (old self).reweighed(value, position, log_likelihoods)
 
   claim identical(@history, old @history + [value])
   claim keeps_the_best(unpruned, @hypotheses)
   claim drops_only_the_least_useful(unpruned, @hypotheses)
   claim reports_the_loss(unpruned, @hypotheses, result)
 
-  var hypotheses = @reweighed(value, log_likelihoods)
+  var hypotheses = @reweighed(value, position, log_likelihoods)
   discarded = prune(edit hypotheses, @capacity)
   @hypotheses = hypotheses
-  @observed += 1
+  @taken += 1
   @history = proof_only(@history + [value])
   discarded
 }
@@ -92,25 +104,31 @@ pub fn Beliefs.observe(edit self, value: M.Value, log_likelihoods: [F64]) -> F64
 pub fn Beliefs.reweighed(
   self,
   value: M.Value,
+  position: Size,
   log_likelihoods: [F64],
 ) -> List<Hypothesis<M.Summary>> {
   claim result.size == @hypotheses.size + 1
-  claim result[@hypotheses.size].start == @observed
-  claim every at, each in @hypotheses { result[at].start == each.start }
+  claim result[@hypotheses.size].start == position and result[@hypotheses.size].index == @taken
+  claim every at, each in @hypotheses {
+    result[at].start == each.start and result[at].index == each.index
+  }
+
   claim every each in result {
-    M.summarizes(each.summary, (@history + [value])[each.start..])
+    M.summarizes(each.summary, (@history + [value])[each.index..])
   }
 
   hazard = @hazard()
   log_survival = (-hazard).log1p()
   var hypotheses = List.filled_by(@hypotheses.size, at => Hypothesis {
     start: @hypotheses[at].start,
+    index: @hypotheses[at].index,
     summary: M.extended(@hypotheses[at].summary, value),
     log_probability: @hypotheses[at].log_probability + log_survival + log_likelihoods[at],
   })
 
   hypotheses.push(Hypothesis {
-    start: @observed,
+    start: position,
+    index: @taken,
     summary: M.extended(M.empty_summary(), value),
     log_probability: hazard.ln() + log_likelihoods[@hypotheses.size],
   })
@@ -193,21 +211,21 @@ fn prune<Summary: Owned + Copy>(
 ) -> F64 {
   proved require is_in_order(hypotheses) and not hypotheses.is_empty()
 
-  spec observed = old hypotheses[hypotheses.size - 1].start + 1
+  spec taken = old hypotheses[hypotheses.size - 1].index + 1
 
   claim keeps_the_best(old hypotheses, hypotheses)
   claim drops_only_the_least_useful(old hypotheses, hypotheses)
   claim reports_the_loss(old hypotheses, hypotheses, result)
-  claim if has_room_to_cover(capacity, observed) and covers_every_length(old hypotheses, observed) {
-    covers_every_length(hypotheses, observed)
+  claim if has_room_to_cover(capacity, taken) and covers_every_length(old hypotheses, taken) {
+    covers_every_length(hypotheses, taken)
   }
 
   if hypotheses.size <= capacity { return 0.0 }
   at = least_useful(hypotheses)
   proof if at > 0
-      and has_room_to_cover(capacity, observed)
-      and covers_every_length(hypotheses, observed) {
-    coverage.no_hole_without(hypotheses, at, capacity, observed)
+      and has_room_to_cover(capacity, taken)
+      and covers_every_length(hypotheses, taken) {
+    coverage.no_hole_without(hypotheses, at, capacity, taken)
   }
 
   dropped = hypotheses.remove(at)

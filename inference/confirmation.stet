@@ -11,6 +11,8 @@
 // Probability can come from the expected gap alone, so the best start needs evidence in the values
 // too. After a wild value, the best start is the return to normal, and the evidence belongs to the
 // brief regime before it. That's too short to be announced itself, so its evidence counts as well.
+//
+// A confirmer only hears of the values that were taken in, and its positions count just those.
 
 // Below a half, a later start would more likely replace a change than follow it, so the same change
 // would often be announced again. A support of 1 is only ever reached by rounding.

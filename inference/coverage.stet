@@ -1,5 +1,6 @@
 // A change whose evidence comes slowly has an improbable start for a long time. It can only be
-// found if a hypothesis near that start is still there when the evidence arrives.
+// found if a hypothesis near that start is still there when the evidence arrives. Lengths
+// here count only the values that were taken in.
 
 import ./beliefs { Hypothesis }
 
@@ -14,8 +15,8 @@ pub fn spans<Summary: Owned + Copy>(hypotheses: [Hypothesis<Summary>]) -> List<I
   last = hypotheses.size - 1
   List.filled_by(hypotheses.size, at => {
     if 0 < at < last {
-      end = hypotheses[last].start + 1
-      (end - hypotheses[at - 1].start) / (end - hypotheses[at + 1].start)
+      end = hypotheses[last].index + 1
+      (end - hypotheses[at - 1].index) / (end - hypotheses[at + 1].index)
     } else {
       0
     }
@@ -32,20 +33,20 @@ pub fn is_wide(spans: [Int], at: Size) -> Bool {
 // length up to the longest has a hypothesis within a factor of two.
 pub spec fn covers_every_length<Summary: Owned + Copy>(
   hypotheses: [Hypothesis<Summary>],
-  observed: Int,
+  taken: Int,
 ) -> Bool {
   every at, each in hypotheses {
     if at == hypotheses.size - 1 {
-      observed - each.start == 1
+      taken - each.index == 1
     } else {
-      observed - each.start <= 2 * (observed - hypotheses[at + 1].start)
+      taken - each.index <= 2 * (taken - hypotheses[at + 1].index)
     }
   }
 }
 
 // Each doubling of the stream takes eight more places. So 200 are enough for 2^25 values.
-pub spec fn has_room_to_cover(capacity: Int, observed: Int) -> Bool {
-  capacity >= 8 and observed <= power_of_two(capacity / 8)
+pub spec fn has_room_to_cover(capacity: Int, taken: Int) -> Bool {
+  capacity >= 8 and taken <= power_of_two(capacity / 8)
 }
 
 spec fn power_of_two(exponent: Int) -> Int {
@@ -55,12 +56,12 @@ spec fn power_of_two(exponent: Int) -> Int {
 }
 
 pub spec fn is_in_order<Summary: Owned + Copy>(hypotheses: [Hypothesis<Summary>]) -> Bool {
-  every i in 0..hypotheses.size, j in 0..i { hypotheses[j].start < hypotheses[i].start }
+  every i in 0..hypotheses.size, j in 0..i { hypotheses[j].index < hypotheses[i].index }
 }
 
 // How many values a hypothesis has, just after the newest was added.
 spec fn length<Summary: Owned + Copy>(hypotheses: [Hypothesis<Summary>], at: Int) -> Int {
-  hypotheses[hypotheses.size - 1].start + 1 - hypotheses[at].start
+  hypotheses[hypotheses.size - 1].index + 1 - hypotheses[at].index
 }
 
 spec fn span<Summary: Owned + Copy>(hypotheses: [Hypothesis<Summary>], at: Int) -> Int {
@@ -166,13 +167,13 @@ pub proof fn no_hole_without<Summary: Owned + Copy>(
   hypotheses: [Hypothesis<Summary>],
   at: Int,
   capacity: Int,
-  observed: Int,
+  taken: Int,
 ) {
-  require is_in_order(hypotheses), has_room_to_cover(capacity, observed), hypotheses.size > capacity
+  require is_in_order(hypotheses), has_room_to_cover(capacity, taken), hypotheses.size > capacity
   require 0 < at < hypotheses.size - 1, not is_bridge(hypotheses, at)
-  require hypotheses[hypotheses.size - 1].start + 1 == observed
+  require hypotheses[hypotheses.size - 1].index + 1 == taken
 
-  claim observed - hypotheses[at - 1].start <= 2 * (observed - hypotheses[at + 1].start)
+  claim taken - hypotheses[at - 1].index <= 2 * (taken - hypotheses[at + 1].index)
 
   if span(hypotheses, at) >= 2 {
     few_are_wide(hypotheses, span(hypotheses, at), 0, capacity / 8)

@@ -3,6 +3,8 @@
 //
 // No change means that the regime that was last announced goes on, or else the first. It needs a
 // summary of its own, since its hypothesis grows improbable with age alone, and may be pruned.
+//
+// Starts and positions here count only the values that were taken in, as a hypothesis's index does.
 
 import ./beliefs { Beliefs, Hypothesis }
 import ../models/model { Model }
@@ -45,14 +47,11 @@ pub fn Evidence.after_change(self, start: Size, beliefs: Beliefs<M>) -> Evidence
   claim result.known_start == start
   claim identical(result.latest, @latest) and result.varied_at == @varied_at
 
-  announced = beliefs.hypotheses.first_where(each => each.start == start)
-    else panic("an announced start has a hypothesis")
-
   Evidence {
     ..self,
     known_start: start,
-    unchanged: announced.summary,
-    tallies: beliefs.hypotheses.map(each => Tally { start: each.start, log_ratio: 0.0 }),
+    unchanged: beliefs.announced(start).summary,
+    tallies: beliefs.hypotheses.map(each => Tally { start: each.index, log_ratio: 0.0 }),
     values: proof_only(beliefs.history[start..]),
   }
 }
@@ -81,7 +80,7 @@ pub fn Evidence.extended(
 
   if tallies.size > kept.size {
     var pruned = 0
-    while pruned < kept.size and tallies[pruned].start == kept[pruned].start { pruned += 1 }
+    while pruned < kept.size and tallies[pruned].start == kept[pruned].index { pruned += 1 }
     _ = tallies.remove(pruned)
   }
 
@@ -101,7 +100,7 @@ fn Evidence.is_repeat(self, value: M.Value) -> Bool {
 
 pub spec fn Evidence.is_for(self, hypotheses: [Hypothesis<M.Summary>]) -> Bool {
   @tallies.size == hypotheses.size
-    and every at, each in hypotheses { @tallies[at].start == each.start }
+    and every at, each in hypotheses { @tallies[at].start == each.index }
 }
 
 // `kept` has the tallies' starts and then `position`, apart from one that may have been pruned.
@@ -109,7 +108,7 @@ spec fn Evidence.lacks_one_at_most(self, position: Int, kept: [Hypothesis<M.Summ
   any gone in 0..=@tallies.size + 1 {
     kept.size == @tallies.size + Int(gone > @tallies.size) and every at, each in kept {
       source = if at < gone { at } else { at + 1 }
-      each.start == if source < @tallies.size { @tallies[source].start } else { position }
+      each.index == if source < @tallies.size { @tallies[source].start } else { position }
     }
   }
 }

@@ -1,7 +1,7 @@
 // This file is only here for its proofs. Generic code is proved for the types that it's given, so
 // this gives it each of the package's models, and says which values each of them takes.
 
-import ./regime { Counts, Detector, Measurements, Model, Outcomes, Update }
+import ./regime { Counts, Detector, Measurements, Model, Outcomes, SetAside, Update }
 
 claim every a: F64, b: F64 { Measurements.are_surely_equal(a, b) == (a == b) }
 claim every a: Int, b: Int { Counts.are_surely_equal(a, b) == (a == b) }
@@ -13,8 +13,9 @@ pub fn new_for_measurements(
   capacity: Int,
   support: F64,
   period: Int,
+  outliers: SetAside?,
 ) -> Detector<Measurements> {
-  Detector.new(model, gap, capacity, support, period)
+  Detector.new(model, gap, capacity, support, period, outliers)
 }
 
 pub fn new_for_counts(
@@ -23,8 +24,9 @@ pub fn new_for_counts(
   capacity: Int,
   support: F64,
   period: Int,
+  outliers: SetAside?,
 ) -> Detector<Counts> {
-  Detector.new(model, gap, capacity, support, period)
+  Detector.new(model, gap, capacity, support, period, outliers)
 }
 
 pub fn new_for_outcomes(
@@ -33,23 +35,24 @@ pub fn new_for_outcomes(
   capacity: Int,
   support: F64,
   period: Int,
+  outliers: SetAside?,
 ) -> Detector<Outcomes> {
-  Detector.new(model, gap, capacity, support, period)
+  Detector.new(model, gap, capacity, support, period, outliers)
 }
 
-pub fn observe_measurement(edit detector: Detector<Measurements>, value: F64) -> Update {
+pub fn observe_measurement(edit detector: Detector<Measurements>, value: F64) -> Update<F64> {
   claim succeeds == (-1e50 <= value <= 1e50)
 
   detector.observe(value)
 }
 
-pub fn observe_count(edit detector: Detector<Counts>, value: Int) -> Update {
+pub fn observe_count(edit detector: Detector<Counts>, value: Int) -> Update<Int> {
   claim succeeds == (value >= 0)
 
   detector.observe(value)
 }
 
-pub fn observe_outcome(edit detector: Detector<Outcomes>, value: Bool) -> Update {
+pub fn observe_outcome(edit detector: Detector<Outcomes>, value: Bool) -> Update<Bool> {
   claim succeeds
 
   detector.observe(value)

@@ -6,6 +6,7 @@ import ./inference/beliefs { Beliefs, Capacity, ExpectedGap, most_probable }
 import ./inference/blend
 import ./inference/confirmation { Confirmer, Guess, MinSupport, Period }
 import ./inference/evidence { Evidence }
+import ./inference/ledger { Ledger }
 import ./inference/mass { is_sound, mass_through, share_through }
 import ./models/counts
 import ./models/measurements
@@ -21,6 +22,7 @@ pub type Hypothesis<Summary: Owned + Copy> = beliefs.Hypothesis<Summary>
 pub type InvalidSetting = model.InvalidSetting
 pub type Measurements = measurements.Measurements
 pub type MeasurementSummary = measurements.MeasurementSummary
+pub type Observation<Value: Plain> = ledger.Observation<Value>
 pub type Outcomes = outcomes.Outcomes
 pub type OutcomeSummary = outcomes.OutcomeSummary
 pub type Prediction = model.Prediction
@@ -32,19 +34,37 @@ InvalidValue is Shown {
   fn text(self) -> Text { "observation {@position} is outside the model's range" }
 }
 
-// What one observation did.
-pub data Update {
-  // The change that this observation confirmed. No other update reports it.
-  change: Change?,
+// Asks a detector to set outliers aside. A wild value then waits to see what follows it.
+pub data SetAside {
+  // A value is wild if it's more than this many standard deviations from what's predicted.
+  limit: F64 = 4.0,
 
-  // The probability of the hypothesis that was pruned, or 0 if none was.
-  discarded: F64,
+  // Up to this many wild values in a row are outliers. Any more are all taken in.
+  longest_burst: Int = 2,
+}
+
+// What one observation did. The default is for callers from before an update held any values.
+pub data Update<Value: Plain = F64> {
+  // The change that was confirmed, by this observation or one that waited for it. No other update
+  // reports it.
+  change: Change? = none,
+
+  // The total probability of the hypotheses that were pruned, or 0 if none was.
+  discarded: F64 = 0.0,
+
+  // The waiting values that this observation showed to be outliers, in order.
+  outliers: List<Observation<Value>> = [],
 }
 
 pub type Detector<M: Model> {
   beliefs: Beliefs<M>,
   evidence: Evidence<M>,
   confirmer: Confirmer,
+  set_aside: SetAside?,
+  ledger: Ledger<M.Value>,
+
+  // The position where a change last began to hold. The confirmer only knows that value's index.
+  holding_since: Size = 0,
   pub readonly last_change: Change? = none,
 
   // The sum of every update's `discarded`. On a long stream it can pass 1.
@@ -70,19 +90,26 @@ spec fn varies_at<M: Model>(values: [M.Value], at: Int) -> Bool {
 // `max_hypotheses` bounds the memory, and the work for each value.
 // A change is announced once its probability has been at least `min_support`, and the values have
 // clearly favored it over no change, for `confirmation_period` observations in a row.
+// With `outliers: SetAside {}`, brief runs of wild values are reported, and not taken in.
 pub fn Detector.new(
   take model: M,
   expected_gap: F64,
   max_hypotheses: Int = 200,
   min_support: F64 = 0.9,
   confirmation_period: Int = 5,
+  outliers: SetAside? = none,
 ) -> Detector<M> fails InvalidSetting {
   claim succeeds
     == (expected_gap.is_finite()
       and expected_gap > 1.0
       and max_hypotheses >= 1
       and 0.5 <= min_support < 1.0
-      and confirmation_period >= 1)
+      and confirmation_period >= 1
+      and if outliers is some(rule) {
+        rule.limit.is_finite()
+          and rule.limit >= 2.0
+          and 1 <= rule.longest_burst < confirmation_period
+      })
 
   claim if succeeds {
     result.beliefs.taken == 0
@@ -92,6 +119,7 @@ pub fn Detector.new(
       and result.beliefs.capacity == max_hypotheses
       and result.confirmer.min_support == min_support
       and result.confirmer.period == confirmation_period
+      and identical(result.set_aside, outliers)
   }
 
   gap = ExpectedGap.of(expected_gap)
@@ -106,15 +134,31 @@ pub fn Detector.new(
   period = Period.of(confirmation_period)
     else fail InvalidSetting { name: "confirmation_period", allowed: "at least 1" }
 
+  if outliers is some(rule) {
+    if not (rule.limit.is_finite() and rule.limit >= 2.0) {
+      fail InvalidSetting { name: "limit", allowed: "finite and at least 2" }
+    }
+
+    // A longer burst could confirm two changes, and an update only reports one.
+    if not (1 <= rule.longest_burst < period) {
+      fail InvalidSetting {
+        name: "longest_burst",
+        allowed: "at least 1 and less than confirmation_period",
+      }
+    }
+  }
+
   Detector {
     beliefs: Beliefs.new(model, gap, capacity),
     evidence: Evidence.new(),
     confirmer: Confirmer.new(support, period),
+    set_aside: outliers,
+    ledger: Ledger.new(),
   }
 }
 
-// Takes in the next value.
-pub fn Detector.observe(edit self, value: M.Value) -> ignorable Update fails InvalidValue {
+// Takes in the next value, unless it's wild and has to wait.
+pub fn Detector.observe(edit self, value: M.Value) -> ignorable Update<M.Value> fails InvalidValue {
   claim fails == not M.accepts(value)
   claim if fails { identical(self, old self) }
   claim identical(@beliefs.model, old @beliefs.model)
@@ -160,22 +204,59 @@ pub fn Detector.observe(edit self, value: M.Value) -> ignorable Update fails Inv
     }
   }
 
-  position = @observed()
-  if not M.accepts(value) { fail InvalidValue { position } }
+  if not M.accepts(value) { fail InvalidValue { position: @observed() } }
+
+  if @set_aside is some(rule) and @is_wild(value, rule.limit) {
+    @ledger.hold(value)
+    return if @waiting().size > rule.longest_burst { @take_in_burst() } else { Update {} }
+  }
+
+  outliers = @ledger.reject_waiting()
+  Update { ..@take_in(value), outliers }
+}
+
+fn Detector.is_wild(self, value: M.Value, limit: F64) -> Bool {
+  @predict_if_unchanged() is some(expected) and @beliefs.model.is_wild(value, expected, limit)
+}
+
+// Takes in all the waiting values, in order.
+fn Detector.take_in_burst(edit self) -> Update<M.Value> {
+  var update = Update<M.Value> {}
+  for each in @ledger.release_waiting() {
+    step = @take_in(each.value)
+    update.change = step.change else update.change
+    update.discarded += step.discarded
+  }
+
+  update
+}
+
+fn Detector.take_in(edit self, value: M.Value) -> Update<M.Value> {
+  index = @beliefs.taken
+  position = @ledger.admit(value)
 
   // These are much of the work, so the probabilities and the evidence share them.
   log_likelihoods = @beliefs.log_likelihoods(value)
   discarded = @beliefs.observe(value, position, log_likelihoods)
   @total_discarded += discarded
-  @evidence =
-    @evidence.extended(@beliefs.model, value, position, log_likelihoods, @beliefs.hypotheses)
+  @evidence = @evidence.extended(@beliefs.model, value, index, log_likelihoods, @beliefs.hypotheses)
 
-  change = @confirmer.observe(guesses(@beliefs.hypotheses, @evidence))
-  if change is some(confirmed) {
-    @last_change = confirmed
-    @evidence = @evidence.after_change(confirmed.start, @beliefs)
+  by_index = @confirmer.observe(guesses(@beliefs.hypotheses, @evidence))
+  if (by_index?.supported_since else @confirmer.supported_since) == index {
+    @holding_since = position
   }
 
+  confirmed = by_index else return Update { discarded }
+  change = Change {
+    start: @beliefs.announced(confirmed.start).start,
+    support: confirmed.support,
+    earliest_start: (@last_change?.supported_since else 0) + 1,
+    supported_since: @holding_since,
+    confirmed_at: position,
+  }
+
+  @last_change = change
+  @evidence = @evidence.after_change(confirmed.start, @beliefs)
   Update { change, discarded }
 }
 
@@ -194,12 +275,19 @@ fn guesses<M: Model>(hypotheses: [Hypothesis<M.Summary>], evidence: Evidence<M>)
   })
 }
 
-// Returns the number of values so far, which is also the position of the next one.
+// Returns the number of values so far, which is also the position of the next one. Outliers and
+// waiting values count too.
 pub fn Detector.observed(self) -> Size {
-  claim result == @beliefs.history.size
+  claim result == @beliefs.history.size + @outlier_count() + @waiting().size
 
-  @beliefs.taken
+  @ledger.observed()
 }
+
+// Returns the wild values that are neither outliers nor taken in yet, in order.
+pub fn Detector.waiting(self) -> [Observation<M.Value>] { @ledger.waiting }
+
+// Returns how many outliers there have been in all.
+pub fn Detector.outlier_count(self) -> Size { @ledger.outlier_count }
 
 // Returns every hypothesis, the earliest start first.
 pub fn Detector.hypotheses(self) -> [Hypothesis<M.Summary>] {

@@ -44,7 +44,7 @@ pub type Confirmer {
   earliest_start: Size = 1,
 
   // This is none unless a change is waiting to be confirmed.
-  supported_since: Size? = none,
+  pub readonly supported_since: Size? = none,
 
   // The guesses after each observation, and every announcement. Only proofs see these.
   pub readonly history: ProofOnly<List<List<Guess>>> = proof_only([]),

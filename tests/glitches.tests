@@ -1,0 +1,41 @@
+// Runs detectors on noisy readings, of which 1 in 100 drops to zero.
+
+import random
+import regime { Change, Detector, Measurements, SetAside }
+
+fn glitchy(edit rng: random.Rng, level: F64, count: Size) -> List<F64> {
+  List.filled_by(count, _ => if rng.chance(0.01) { 0.0 } else { level + rng.normal() })
+}
+
+fn announced(readings: [F64], outliers: SetAside?) -> List<Change> {
+  var detector = Detector.new(Measurements(20.0, 10.0, 1.0), 250.0, outliers: outliers)
+  readings.filter_map(reading => detector.observe(reading).change)
+}
+
+test "glitches in a steady stream are seldom announced" {
+  set_time_limit(120s)
+  var rng = random.new(1), total = 0
+  for _ in 0..100 {
+    total += announced(glitchy(edit rng, 20.0, 2000), SetAside {}).size
+  }
+
+  expect total <= 20
+}
+
+test "with the setting off, about every glitch is announced" {
+  var rng = random.new(1), total = 0
+  for _ in 0..10 { total += announced(glitchy(edit rng, 20.0, 2000), none).size }
+  expect 150 <= total <= 230
+}
+
+test "a real change among glitches is still announced" {
+  var rng = random.new(1), found = 0
+  for _ in 0..100 {
+    readings = glitchy(edit rng, 20.0, 300) + glitchy(edit rng, 22.0, 300)
+    if announced(readings, SetAside {}).any(change => (change.start - 300).abs() <= 40) {
+      found += 1
+    }
+  }
+
+  expect found >= 97
+}

@@ -8,6 +8,33 @@ pub type Ledger<Value: Plain> {
 
   // These are always the latest values, in order.
   pub readonly waiting: List<Observation<Value>> = [],
+
+  // The values that were taken in, and the outliers. Only proofs see these.
+  pub readonly taken: ProofOnly<List<Observation<Value>>> = proof_only([]),
+  pub readonly outliers: ProofOnly<List<Observation<Value>>> = proof_only([]),
+}
+  claim @taken.size == @taken_count and @outliers.size == @outlier_count
+  claim every at, each in @waiting { each.position == @taken_count + @outlier_count + at }
+
+  // Each position before those is in just one of the other two lists, once, and no later one is.
+  claim every position: Int {
+    times_listed(@taken, position) + times_listed(@outliers, position)
+      == Int(0 <= position < @taken_count + @outlier_count)
+  }
+
+  // Values are taken in in order, and only outliers put a position ahead of its index.
+  claim every i in 0..@taken.size, j in 0..i { @taken[j].position < @taken[i].position }
+  claim every index, each in @taken { index <= each.position <= index + @outlier_count }
+
+  // The first value is always taken in.
+  claim if @taken_count == 0 {
+    @outlier_count == 0 and @waiting.is_empty()
+  } else {
+    @taken[0].position == 0
+  }
+
+spec fn times_listed<Value: Plain>(list: [Observation<Value>], position: Int) -> Int {
+  list.count(each => each.position == position)
 }
 
 pub fn Ledger.new() -> Ledger<Value> { Ledger {} }
@@ -16,23 +43,42 @@ pub fn Ledger.new() -> Ledger<Value> { Ledger {} }
 pub fn Ledger.observed(self) -> Size { @taken_count + @outlier_count + @waiting.size }
 
 // Records that the next value is taken in, and returns its position.
-pub fn Ledger.admit(edit self, _value: Value) -> Size {
+pub fn Ledger.admit(edit self, value: Value) -> Size {
   proved require @waiting.is_empty()
 
   position = @observed()
   @taken_count += 1
+  @taken = proof_only(@taken + [Observation { position, value }])
   position
 }
 
 // Records that the next value waits.
 pub fn Ledger.hold(edit self, value: Value) {
+  proved require @taken_count > 0
+
   @waiting.push(Observation { position: @observed(), value })
 }
 
 // Makes outliers of the waiting values, and returns them.
 pub fn Ledger.reject_waiting(edit self) -> List<Observation<Value>> {
+  spec first = @taken_count + @outlier_count
+  prove every position: Int {
+    times_listed(@waiting, position) == Int(first <= position < first + @waiting.size)
+  } by {
+    consecutive(@waiting, first, position)
+  }
+
   @outlier_count += @waiting.size
+  @outliers = proof_only(@outliers + @waiting)
   replace(edit @waiting, [])
+}
+
+proof fn consecutive<Value: Plain>(list: [Observation<Value>], first: Int, position: Int) {
+  require every at, each in list { each.position == first + at }
+
+  claim times_listed(list, position) == Int(first <= position < first + list.size)
+
+  if list.size > 0 { consecutive(list[..list.size - 1], first, position) }
 }
 
 // Returns the waiting values, and goes back to before they came. If they're then admitted in order,

@@ -55,6 +55,12 @@ pub fn observe_count(edit detector: Detector<Counts>, value: Int) -> Update<Int>
 pub fn observe_outcome(edit detector: Detector<Outcomes>, value: Bool) -> Update<Bool> {
   claim succeeds
 
+  // A yes or a no is never wild, so it's taken in.
+  claim detector.observed() == old detector.observed() + 1
+  claim if old detector.waiting().is_empty() {
+    detector.waiting().is_empty() and detector.outlier_count() == old detector.outlier_count()
+  }
+
   detector.observe(value)
 }
 

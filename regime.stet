@@ -71,12 +71,32 @@ pub type Detector<M: Model> {
   pub readonly total_discarded: F64 = 0.0,
 }
   claim @confirmer.observed == @beliefs.taken
-  claim identical(@last_change, @confirmer.announced.last())
+
+  // The beliefs are of just the values that were taken in, and a start is the position of one.
+  claim @ledger.taken.size == @beliefs.taken
+    and every index, each in @ledger.taken { identical(each.value, @beliefs.history[index]) }
+  claim every each in @beliefs.hypotheses { each.start == @ledger.taken[each.index].position }
+
+  // No more than the longest burst wait. With the setting off, every value is taken in.
+  claim if @set_aside is some(rule) {
+    @ledger.waiting.size <= rule.longest_burst < @confirmer.period
+  } else {
+    @ledger.waiting.is_empty() and @ledger.outlier_count == 0
+  }
+
+  // The caller is told positions, where the confirmer has indexes.
+  claim is_placed(@last_change, @confirmer.announced.last(), @ledger.taken)
+  claim if @last_change is some(last) {
+    last.earliest_start <= last.start <= last.supported_since <= last.confirmed_at
+  }
+  claim if @confirmer.supported_since is some(since) {
+    @holding_since == @ledger.taken[since].position
+  }
 
   // Evidence is credited to the right starts, and weighed against the regime that was last
   // announced.
   claim @evidence.is_for(@beliefs.hypotheses)
-  claim @evidence.known_start == (@last_change?.start else 0)
+  claim @evidence.known_start == (@confirmer.announced.last()?.start else 0)
   claim @evidence.known_start <= @beliefs.taken
     and identical(@evidence.values, @beliefs.history[@evidence.known_start..])
   claim identical(@evidence.latest, @beliefs.history.last())
@@ -84,6 +104,26 @@ pub type Detector<M: Model> {
 
 spec fn varies_at<M: Model>(values: [M.Value], at: Int) -> Bool {
   0 < at < values.size and not M.are_surely_equal(values[at - 1], values[at])
+}
+
+// It's the same change, or lack of one, with a position in place of each of the confirmer's
+// indexes.
+spec fn is_placed<Value: Plain>(
+  placed: Change?,
+  by_index: Change?,
+  taken: [Observation<Value>],
+) -> Bool {
+  confirmed = by_index else return placed is none
+  change = placed else return false
+  is_at(taken, confirmed.start, change.start)
+    and identical(change.support, confirmed.support)
+    and is_at(taken, confirmed.earliest_start - 1, change.earliest_start - 1)
+    and is_at(taken, confirmed.supported_since, change.supported_since)
+    and is_at(taken, confirmed.confirmed_at, change.confirmed_at)
+}
+
+spec fn is_at<Value: Plain>(taken: [Observation<Value>], index: Int, position: Int) -> Bool {
+  0 <= index < taken.size and taken[index].position == position
 }
 
 // `expected_gap` is the number of observations that you expect between changes, on average.
@@ -112,7 +152,7 @@ pub fn Detector.new(
       })
 
   claim if succeeds {
-    result.beliefs.taken == 0
+    result.observed() == 0
       and result.total_discarded == 0.0
       and identical(result.beliefs.model, model)
       and result.beliefs.expected_gap == expected_gap
@@ -161,68 +201,142 @@ pub fn Detector.new(
 pub fn Detector.observe(edit self, value: M.Value) -> ignorable Update<M.Value> fails InvalidValue {
   claim fails == not M.accepts(value)
   claim if fails { identical(self, old self) }
-  claim identical(@beliefs.model, old @beliefs.model)
-  claim @beliefs.expected_gap == old @beliefs.expected_gap
-  claim @beliefs.capacity == old @beliefs.capacity and @confirmer.period == old @confirmer.period
-  claim @confirmer.min_support == old @confirmer.min_support
-  claim if succeeds {
-    unpruned =
-      (old @beliefs).reweighed(value, old @observed(), (old @beliefs).log_likelihoods(value))
-    identical(@beliefs.history, old @beliefs.history + [value])
-      and beliefs.keeps_the_best(unpruned, @hypotheses())
-      and beliefs.drops_only_the_least_useful(unpruned, @hypotheses())
-      and beliefs.reports_the_loss(unpruned, @hypotheses(), result.discarded)
-      and identical(@total_discarded, old @total_discarded + result.discarded)
+  claim @has_settings_of(old self)
+
+  spec is_wild = old @set_aside is some(rule) and (old self).is_wild(value, rule.limit)
+  spec has_room = old @set_aside is some(rule) and old @waiting().size < rule.longest_burst
+  spec latest = Observation { position: old @observed(), value }
+
+  // A value that isn't wild is taken in, and makes outliers of those that waited.
+  claim if succeeds and not is_wild {
+    @is_one_step_from(old self, latest, result)
+      and identical(result.outliers, old @ledger.waiting)
+      and @waiting().is_empty()
   }
 
-  // The confirmer judges the real probabilities and evidence, and the caller hears of just what it
-  // announces.
+  // A wild one waits if there's room, and that's all.
+  claim if succeeds and is_wild and has_room {
+    identical(@ledger.waiting, old @ledger.waiting + [latest])
+      and identical(@ledger.taken, old @ledger.taken)
+      and identical(self, Detector { ..old self, ledger: @ledger })
+      and result.change is none
+      and result.discarded == 0.0
+      and result.outliers.is_empty()
+  }
+
+  // Otherwise the whole burst is taken in, in order.
+  claim if succeeds and is_wild and not has_room {
+    identical(@ledger.taken, old @ledger.taken + old @ledger.waiting + [latest])
+      and result.outliers.is_empty()
+      and @waiting().is_empty()
+  }
+
+  // Whichever it is, the caller hears of each outlier and each change, once.
   claim if succeeds {
-    log_likelihoods = (old @beliefs).log_likelihoods(value)
-    weighed = (old @evidence).extended(
-      @beliefs.model,
-      value,
-      old @observed(),
-      log_likelihoods,
-      @hypotheses(),
-    )
-    identical(@confirmer.history, old @confirmer.history + [guesses(@hypotheses(), weighed)])
-      and identical(
-        @confirmer.announced,
-        if result.change is some(change) {
-          old @confirmer.announced + [change]
-        } else {
-          old @confirmer.announced
-        },
-      )
+    @observed() == old @observed() + 1
+      and identical(@ledger.outliers, old @ledger.outliers + result.outliers)
+      and @announces(old self, result.change)
+  }
+
+  // Until there's an outlier, and so always with the setting off, positions are the same as
+  // indexes.
+  claim if @ledger.outlier_count == 0 {
+    identical(@last_change, @confirmer.announced.last())
+      and every each in @hypotheses() { each.start == each.index }
   }
 
   // Nothing is announced while the values are all the same, from the first or the last change on.
-  claim if succeeds and result.change is not none {
-    any at in ((old @last_change)?.start else 0) + 1..@observed() {
-      varies_at<M>(@beliefs.history, at)
-    }
-  }
+  claim if succeeds and result.change is not none { @varies_after(old @evidence.known_start) }
 
   if not M.accepts(value) { fail InvalidValue { position: @observed() } }
 
   if @set_aside is some(rule) and @is_wild(value, rule.limit) {
     @ledger.hold(value)
-    return if @waiting().size > rule.longest_burst { @take_in_burst() } else { Update {} }
+    if @ledger.waiting.size <= rule.longest_burst { return Update {} }
+    burst = @ledger.release_waiting()
+    return @take_in_burst(burst)
   }
 
   outliers = @ledger.reject_waiting()
   Update { ..@take_in(value), outliers }
 }
 
+spec fn Detector.has_settings_of(self, before: Detector<M>) -> Bool {
+  identical(@beliefs.model, before.beliefs.model)
+    and @beliefs.expected_gap == before.beliefs.expected_gap
+    and @beliefs.capacity == before.beliefs.capacity
+    and @confirmer.period == before.confirmer.period
+    and @confirmer.min_support == before.confirmer.min_support
+    and identical(@set_aside, before.set_aside)
+}
+
+// Just this value has been taken in since `before`, and the update says what pruning then lost. The
+// confirmer has judged the real probabilities and evidence.
+spec fn Detector.is_one_step_from(
+  self,
+  before: Detector<M>,
+  next: Observation<M.Value>,
+  update: Update<M.Value>,
+) -> Bool {
+  log_likelihoods = before.beliefs.log_likelihoods(next.value)
+  unpruned = before.beliefs.reweighed(next.value, next.position, log_likelihoods)
+  weighed = before.evidence.extended(
+    @beliefs.model,
+    next.value,
+    before.beliefs.taken,
+    log_likelihoods,
+    @hypotheses(),
+  )
+
+  identical(@ledger.taken, before.ledger.taken + [next])
+    and identical(@beliefs.history, before.beliefs.history + [next.value])
+    and beliefs.keeps_the_best(unpruned, @hypotheses())
+    and beliefs.drops_only_the_least_useful(unpruned, @hypotheses())
+    and beliefs.reports_the_loss(unpruned, @hypotheses(), update.discarded)
+    and identical(@total_discarded, before.total_discarded + update.discarded)
+    and identical(@confirmer.history, before.confirmer.history + [guesses(@hypotheses(), weighed)])
+}
+
+// This is all that the confirmer has announced since `before`. Its range opens just after the last.
+spec fn Detector.announces(self, before: Detector<M>, change: Change?) -> Bool {
+  count = before.confirmer.announced.size
+  @confirmer.announced.size == count + Int(change is not none)
+    and identical(@confirmer.announced[..count], before.confirmer.announced)
+    and identical(@last_change, change else before.last_change)
+    and if change is some(next) {
+      next.earliest_start == (before.last_change?.supported_since else 0) + 1
+    }
+}
+
+spec fn Detector.varies_after(self, index: Int) -> Bool {
+  any at in index + 1..@beliefs.taken { varies_at<M>(@beliefs.history, at) }
+}
+
 fn Detector.is_wild(self, value: M.Value, limit: F64) -> Bool {
   @predict_if_unchanged() is some(expected) and @beliefs.model.is_wild(value, expected, limit)
 }
 
-// Takes in all the waiting values, in order.
-fn Detector.take_in_burst(edit self) -> Update<M.Value> {
+// Takes in values that had been waiting, in order. They're too few to confirm two changes.
+fn Detector.take_in_burst(edit self, burst: [Observation<M.Value>]) -> Update<M.Value> {
+  proved require @ledger.waiting.is_empty() and burst.size <= @confirmer.period
+  proved require every at, each in burst { each.position == @observed() + at }
+
+  claim @has_settings_of(old self) and @announces(old self, result.change)
+  claim identical(@ledger.taken, old @ledger.taken + burst) and @ledger.waiting.is_empty()
+  claim identical(@ledger.outliers, old @ledger.outliers) and result.outliers.is_empty()
+  claim if result.change is not none { @varies_after(old @evidence.known_start) }
+
   var update = Update<M.Value> {}
-  for each in @ledger.release_waiting() {
+  for at, each in burst {
+    invariant @has_settings_of(old self) and @announces(old self, update.change)
+    invariant identical(@ledger.taken, old @ledger.taken + burst[..at])
+      and @ledger.waiting.is_empty()
+    invariant identical(@ledger.outliers, old @ledger.outliers) and update.outliers.is_empty()
+    invariant if update.change is not none {
+      @varies_after(old @evidence.known_start)
+        and (@confirmer.announced.last()?.confirmed_at else 0) >= old @beliefs.taken
+    }
+
     step = @take_in(each.value)
     update.change = step.change else update.change
     update.discarded += step.discarded
@@ -232,6 +346,19 @@ fn Detector.take_in_burst(edit self) -> Update<M.Value> {
 }
 
 fn Detector.take_in(edit self, value: M.Value) -> Update<M.Value> {
+  proved require @ledger.waiting.is_empty()
+
+  claim @has_settings_of(old self) and @announces(old self, result.change)
+  claim @is_one_step_from(old self, Observation { position: old @observed(), value }, result)
+  claim identical(@ledger.outliers, old @ledger.outliers) and @ledger.waiting.is_empty()
+  claim if result.change is not none { @varies_after(old @evidence.known_start) }
+  claim if result.change is not none and @confirmer.announced.last() is some(confirmed) {
+    confirmed.confirmed_at == old @beliefs.taken
+      and if (old @confirmer.announced).last() is some(last) {
+        confirmed.confirmed_at - last.confirmed_at >= @confirmer.period
+      }
+  }
+
   index = @beliefs.taken
   position = @ledger.admit(value)
 
@@ -280,7 +407,7 @@ fn guesses<M: Model>(hypotheses: [Hypothesis<M.Summary>], evidence: Evidence<M>)
 pub fn Detector.observed(self) -> Size {
   claim result == @beliefs.history.size + @outlier_count() + @waiting().size
 
-  @ledger.observed()
+  @ledger.observed
 }
 
 // Returns the wild values that are neither outliers nor taken in yet, in order.

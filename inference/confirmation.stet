@@ -102,6 +102,12 @@ pub type Confirmer {
       and @announced[j].start < @announced[i].start
   }
 
+  // A range opens, and a period can begin, only after the last announcement's.
+  claim @earliest_start == (@announced.last()?.supported_since else 0) + 1
+  claim if @announced.last() is some(last) and @supported_since is some(since) {
+    last.confirmed_at < since
+  }
+
   // Nothing is announced while the best guess is the first regime, or a change that's already
   // known.
   claim every change in @announced {
@@ -133,6 +139,22 @@ pub fn Confirmer.observe(edit self, guesses: [Guess]) -> Change? {
   claim if result is some(change) { change.earliest_start == old @earliest_start }
   claim @earliest_start
     == if result is some(change) { change.supported_since + 1 } else { old @earliest_start }
+
+  // Announcements are at least a period apart.
+  claim if result is some(change) and (old @announced).last() is some(last) {
+    change.confirmed_at - last.confirmed_at >= @period
+  }
+
+  // A period either goes on or begins now.
+  claim if @supported_since is some(since) {
+    since == old @observed or since == old @supported_since
+  }
+
+  claim if result is some(change) {
+    @supported_since is none
+      and (change.supported_since == old @observed
+        or change.supported_since == old @supported_since)
+  }
 
   // A change that holds is never ignored: it's announced, or it waits with its time intact.
   claim if is_change(guesses, old @earliest_start, old @observed, @min_support, @period) {

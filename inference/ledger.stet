@@ -3,7 +3,8 @@
 pub data Observation<Value: Plain> { position: Size, value: Value }
 
 pub type Ledger<Value: Plain> {
-  pub readonly taken_count: Size = 0,
+  // The number of values so far, which is also the position of the next one.
+  pub readonly observed: Size = 0,
   pub readonly outlier_count: Size = 0,
 
   // These are always the latest values, in order.
@@ -13,13 +14,14 @@ pub type Ledger<Value: Plain> {
   pub readonly taken: ProofOnly<List<Observation<Value>>> = proof_only([]),
   pub readonly outliers: ProofOnly<List<Observation<Value>>> = proof_only([]),
 }
-  claim @taken.size == @taken_count and @outliers.size == @outlier_count
-  claim every at, each in @waiting { each.position == @taken_count + @outlier_count + at }
+  claim @observed == @taken.size + @outliers.size + @waiting.size
+  claim @outlier_count == @outliers.size
+  claim every at, each in @waiting { each.position == @observed - @waiting.size + at }
 
   // Each position before those is in just one of the other two lists, once, and no later one is.
   claim every position: Int {
     times_listed(@taken, position) + times_listed(@outliers, position)
-      == Int(0 <= position < @taken_count + @outlier_count)
+      == Int(0 <= position < @observed - @waiting.size)
   }
 
   // Values are taken in in order, and only outliers put a position ahead of its index.
@@ -27,11 +29,7 @@ pub type Ledger<Value: Plain> {
   claim every index, each in @taken { index <= each.position <= index + @outlier_count }
 
   // The first value is always taken in.
-  claim if @taken_count == 0 {
-    @outlier_count == 0 and @waiting.is_empty()
-  } else {
-    @taken[0].position == 0
-  }
+  claim @observed == 0 or (@taken.size > 0 and @taken[0].position == 0)
 
 spec fn times_listed<Value: Plain>(list: [Observation<Value>], position: Int) -> Int {
   list.count(each => each.position == position)
@@ -39,29 +37,27 @@ spec fn times_listed<Value: Plain>(list: [Observation<Value>], position: Int) ->
 
 pub fn Ledger.new() -> Ledger<Value> { Ledger {} }
 
-// Returns the number of values so far, which is also the position of the next one.
-pub fn Ledger.observed(self) -> Size { @taken_count + @outlier_count + @waiting.size }
-
 // Records that the next value is taken in, and returns its position.
 pub fn Ledger.admit(edit self, value: Value) -> Size {
   proved require @waiting.is_empty()
 
-  position = @observed()
-  @taken_count += 1
+  position = @observed
+  @observed += 1
   @taken = proof_only(@taken + [Observation { position, value }])
   position
 }
 
 // Records that the next value waits.
 pub fn Ledger.hold(edit self, value: Value) {
-  proved require @taken_count > 0
+  proved require @observed > 0
 
-  @waiting.push(Observation { position: @observed(), value })
+  @waiting.push(Observation { position: @observed, value })
+  @observed += 1
 }
 
 // Makes outliers of the waiting values, and returns them.
 pub fn Ledger.reject_waiting(edit self) -> List<Observation<Value>> {
-  spec first = @taken_count + @outlier_count
+  spec first = @observed - @waiting.size
   prove every position: Int {
     times_listed(@waiting, position) == Int(first <= position < first + @waiting.size)
   } by {
@@ -83,4 +79,7 @@ proof fn consecutive<Value: Plain>(list: [Observation<Value>], first: Int, posit
 
 // Returns the waiting values, and goes back to before they came. If they're then admitted in order,
 // each gets the position that it had.
-pub fn Ledger.release_waiting(edit self) -> List<Observation<Value>> { replace(edit @waiting, []) }
+pub fn Ledger.release_waiting(edit self) -> List<Observation<Value>> {
+  @observed -= @waiting.size
+  replace(edit @waiting, [])
+}

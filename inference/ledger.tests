@@ -2,7 +2,7 @@ fn with_two_waiting() -> Ledger<Int> {
   var ledger = Ledger<Int>.new()
   expect ledger.admit(10) == 0
   for value in [11, 12] { ledger.hold(value) }
-  expect ledger.observed() == 3
+  expect ledger.observed == 3
   ledger
 }
 
@@ -16,5 +16,5 @@ test "outliers keep their positions, so the next value comes after them" {
 test "values that waited are taken in at the positions that they had" {
   var ledger = with_two_waiting()
   for each in ledger.release_waiting() { expect ledger.admit(each.value) == each.position }
-  expect ledger.waiting.is_empty() and ledger.outlier_count == 0 and ledger.observed() == 3
+  expect ledger.waiting.is_empty() and ledger.outlier_count == 0 and ledger.observed == 3
 }

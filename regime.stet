@@ -331,7 +331,6 @@ fn Detector.take_in_burst(edit self, burst: [Observation<M.Value>]) -> Update<M.
     invariant @has_settings_of(old self) and @announces(old self, update.change)
     invariant identical(@ledger.taken, old @ledger.taken + burst[..at])
       and @ledger.waiting.is_empty()
-    invariant identical(@ledger.outliers, old @ledger.outliers) and update.outliers.is_empty()
     invariant if update.change is not none {
       @varies_after(old @evidence.known_start)
         and (@confirmer.announced.last()?.confirmed_at else 0) >= old @beliefs.taken

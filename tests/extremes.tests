@@ -1,19 +1,29 @@
 // Whatever a detector accepts, it must go on giving usable answers. These use the ends of every
 // range, where an overflow or a NaN would show.
 
-import regime { Counts, Detector, Measurements, Model, Outcomes }
+import regime { Counts, Detector, Measurements, Model, Outcomes, SetAside }
 
 type Pick = Int where 0 <= it <= 4
 type Picks = List<Pick> where it.size <= 12
 
 fn expect_usable<M: Model>(take model: M, values: [M.Value], gap_pick: Pick, capacity: Int) {
   gap = [1.0 + F64.epsilon(), 2.0, 100.0, 1e18, F64.max_value()][gap_pick]
-  var detector = Detector.new(model, gap, capacity, min_support: 0.5, confirmation_period: 1)
+  expect_usable_answers(Detector.new(model, gap, capacity, 0.5, confirmation_period: 1), values)
+
+  for limit in [2.0, F64.max_value()] {
+    rule = SetAside { limit, longest_burst: 1 }
+    expect_usable_answers(Detector.new(model, gap, capacity, 0.5, 2, rule), values)
+  }
+}
+
+fn expect_usable_answers<M: Model>(take detector: Detector<M>, values: [M.Value]) {
   var last_start = 0
   for value in values {
     expect detector.log_likelihood(value).is_finite()
+    waited = detector.waiting().size
     update = detector.observe(value)
-    expect 0.0 <= update.discarded <= 0.5 + 1e-12
+    taken_in = waited + 1 - update.outliers.size - detector.waiting().size
+    expect 0.0 <= update.discarded <= (0.5 + 1e-12) * F64(taken_in)
     expect detector.hypotheses().sum(each => each.probability()).is_near(1.0, 1e-12)
     expect detector.hypotheses().all(each => 0.0 <= each.probability() <= 1.0)
     expect 1 <= detector.relevant_past(1.0) <= detector.observed()

@@ -44,7 +44,7 @@ as they're in your data's units.
 
 Values in a regime are taken to be independent. So a trend, a daily cycle or one wild outlier can be
 reported as a change. So can counts that scatter more than Poisson's do, which are better given as
-measurements.
+measurements. For wild values, see "Setting outliers aside".
 
 ## The detector
 | Setting of `Detector.new` | Default | Meaning |
@@ -53,10 +53,11 @@ measurements.
 | `max_hypotheses` | 200 | How many possible starts to keep. Memory and the time for each value grow with this, and not with the stream. At 200, a value takes about 13 µs |
 | `min_support` | 0.9 | The probability that a change has to hold, from 0.5 to under 1 |
 | `confirmation_period` | 5 | For how many observations in a row it has to hold that, and its evidence |
+| `outliers` | none | `SetAside {}` sets outliers aside, as described below |
 
 | Call or field | What it gives |
 |-|-|
-| `observe(value)` | An update, with the `change` that this value confirmed, if any, and the probability that pruning `discarded` |
+| `observe(value)` | An update, with the `change` that this value confirmed, if any, the probability that pruning `discarded`, and any `outliers` that this value revealed |
 | `most_likely()`, `likely_starts(count)`, `hypotheses()` | Hypotheses, each with a `start`, a `probability()` and a `summary` of the values since |
 | `chance_lasted(length)` | The probability that the regime has lasted at least that long |
 | `relevant_past(confidence = 0.9)` | How many of the latest values are in the regime, with that confidence |
@@ -64,6 +65,7 @@ measurements.
 | `predict_if_unchanged()` | The same if the regime goes on, so its mean is the current level |
 | `log_likelihood(value)` | The log of that next value's probability or density. A low one is a surprise |
 | `last_change`, `total_discarded`, `observed()` | The latest announcement, the sum of what was discarded, and the number of values |
+| `waiting()`, `outlier_count()` | The wild values that are waiting, each with its `position` and `value`, and how many outliers there have been in all |
 
 A bad setting fails with `InvalidSetting`, and a bad value, such as a NaN, with `InvalidValue`.
 
@@ -110,14 +112,82 @@ slowly, such as a rare failure that stops. Such a change is confirmed later than
 pruning, and with fewer than about 24 hypotheses it can be missed, however small `discarded` is.
 If `discarded` is often large, raise `max_hypotheses`.
 
+## Setting outliers aside
+A glitch looks just like the start of a real change. So a detector can be asked to wait and see.
+
+```stet
+import local/regime { Detector, Measurements, SetAside }
+
+fn main() {
+  model = Measurements(typical: 20.0, spread: 10.0, noise: 1.0)
+  var detector = Detector.new(model, expected_gap: 100.0, outliers: SetAside {})
+
+  for reading in [20.1, 19.4, 20.6, 20.2, 0.0, 19.8, 20.3, 26.2, 25.7, 26.5, 25.9, 26.1, 26.4] {
+    update = detector.observe(reading)
+    for outlier in update.outliers {
+      Console.print("set aside {outlier.value} at {outlier.position}")
+    }
+
+    if update.change is some(change) {
+      Console.print("changed at {change.start}, confirmed at {change.confirmed_at}")
+    }
+  }
+
+  Console.print("the last {detector.relevant_past()} readings describe the present")
+}
+```
+```text
+set aside 0 at 4
+changed at 7, confirmed at 11
+the last 6 readings describe the present
+```
+
+| Setting of `SetAside` | Default | Meaning |
+|-|-|-|
+| `limit` | 4 | A value is *wild* if it's more than this many standard deviations from the mean of `predict_if_unchanged()`. It's finite, and at least 2 |
+| `longest_burst` | 2 | How many wild values in a row can be outliers. It's at least 1, and less than `confirmation_period` |
+
+For counts, a standard deviation under 1 is taken as 1, so that rare events aren't thrown away. The
+first value is never wild, and nor is a yes or a no. A model of your own has no wild values, unless
+you give it the optional member `is_wild`. The extra prediction makes a value take about a third longer.
+
+A wild value *waits*, and affects no probability or prediction yet.
+- If a value that isn't wild comes next, the waiting ones are *outliers*, for good, and that update
+  reports them. The new value is *taken in*.
+- If one more wild value would make more than `longest_burst` wait, they're all taken in, in order.
+  That update reports any change that they confirm, and the sum of what pruning discarded.
+- A refused value changes nothing, so it neither ends a burst nor lengthens it.
+
+**Positions and lengths** count every accepted value, including outliers and waiting ones. That goes
+for `observed()`, `relevant_past` and `chance_lasted` too. The expected gap, the confirmation period,
+the evidence, pruning and the summaries count only values that were taken in, and so does a
+hypothesis's `index`, which is how many came before its `start`. A change is confirmed at the position
+of the value that completed its period, even if that value waited and a later update reports it.
+
+**Limits.**
+- A burst that's longer than `longest_burst` is taken in, so it can still be announced as a change. A
+  glitch that comes just before a real change's first wild values, or among them, is taken in with them.
+- A real change that's near the limit has some values that are wild and some that aren't. So it can
+  lose its first values as outliers, and be dated late.
+
 ## What's proved
 For all three models, on any stream:
+- Every accepted value is just one of these: taken in, reported once as an outlier, or still waiting.
+  No more than `longest_burst` ever wait. The first value is always taken in, and so is a yes or a
+  no, and every value with the setting off.
+- Wild values wait, become outliers or are taken in by the rules above. One that waits changes no
+  hypothesis, evidence or confirmation period. Which values are wild is only tested.
+- No change is lost by waiting: an update reports the change that any value it took in confirmed.
+- A start is the position of a value that was taken in, and so are a change's `supported_since` and
+  `confirmed_at`. Its range opens one position after the last change's ended.
+
+In the rest, summaries, pruning, evidence and confirmation count only the values that were taken in.
 - Each hypothesis summarizes exactly the observations since its own start: their number, and their
   total, their number of yeses, or their running mean and squared deviations as floats round them.
 - There are never more than `max_hypotheses`, and no two have the same start.
 - Pruning keeps the most probable hypothesis (the earliest, in a tie). It drops one only when the
   set is full, and that's the least probable that it doesn't spare (the latest, in a tie). It
-  reports the probability that it had.
+  reports the probability that it had. Adding those up for a burst is only tested.
 - For every length up to the longest hypothesis's, there's one within a factor of two. That's proved
   for the first 33 million values at the default `max_hypotheses`. Each 8 more or fewer doubles or
   halves that, and it takes at least 8.
@@ -159,11 +229,13 @@ For all three models, on any stream:
   is absurdly far from it, as with `Counts(5.0, spread: 1e-9)` and the largest Int.
 - That the evidence is right. Announcements of outcomes are compared with a plain version that works
   it out from whole runs of values.
-- That steady streams seldom raise an alarm.
+- That with outliers set aside, the answers are exactly those of a plain detector given only the
+  values taken in, apart from positions and lengths. That test also works out which values are wild.
+- That steady streams seldom raise an alarm, even with glitches if those are set aside.
 - The predictions and `log_likelihood`, against Bayes' rule and each other.
 - That the running mean and squared deviations stay close to the exact ones.
 - That `change.start` is the earlier of two equal starts.
-- The defaults, and the example above.
+- The defaults, and the examples above.
 - That a change whose evidence comes slowly is noticed, and that a blatant one is announced if the
   period is as short as advised.
 - That one real change gives one announcement. That's statistical, and is tried on noisy streams of

@@ -73,6 +73,25 @@ test "a change is confirmed at the value that completed its period, even if that
   expect updates[46].change is some(Change { start: 40, confirmed_at: 44, .. })
 }
 
+test "a burst that's too long can still be a change" {
+  var detector = sensor()
+  updates = feed(edit detector, calm + [0.0, 0.0, 0.0] + calm[..10])
+  expect detector.outlier_count() == 0 and changes(updates).map(each => each.start) == [43]
+}
+
+test "a change near the limit can lose its first value, and be dated late" {
+  var detector = sensor()
+  updates = feed(edit detector, calm + [25.0, 23.5] + calm[..10].map(reading => reading + 4.0))
+  expect pairs(updates[41].outliers) == [(40, 25.0)]
+  expect changes(updates).map(each => each.start) == [41]
+}
+
+test "a glitch just before a change is taken in with it" {
+  var detector = sensor()
+  feed(edit detector, calm + [0.0, 29.0, 31.0])
+  expect detector.outlier_count() == 0 and detector.waiting().is_empty()
+}
+
 test "a waiting value has a position and no effect, and a refused value leaves it waiting" {
   var detector = sensor()
   feed(edit detector, calm)

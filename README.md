@@ -149,7 +149,7 @@ the last 6 readings describe the present
 
 For counts, a standard deviation under 1 is taken as 1, so that rare events aren't thrown away. The
 first value is never wild, and nor is a yes or a no. A model of your own has no wild values, unless
-you give it the optional member `is_wild`. The extra prediction makes a value take about a third longer.
+you give it the optional member `is_wild`. With the setting on, a value takes about a quarter longer.
 
 A wild value *waits*, and affects no probability or prediction yet.
 - If a value that isn't wild comes next, the waiting ones are *outliers*, for good, and that update

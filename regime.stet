@@ -67,7 +67,8 @@ pub type Detector<M: Model> {
   holding_since: Size = 0,
   pub readonly last_change: Change? = none,
 
-  // The sum of every update's `discarded`. On a long stream it can pass 1.
+  // The sum of every update's `discarded`, and of what `prune_before` has reported. On a long
+  // stream it can pass 1.
   pub readonly total_discarded: F64 = 0.0,
 }
   claim @confirmer.observed == @beliefs.taken
@@ -399,6 +400,23 @@ fn guesses<M: Model>(hypotheses: [Hypothesis<M.Summary>], evidence: Evidence<M>)
     probability: hypotheses[at].probability(),
     has_evidence: evidence.favors(at),
   })
+}
+
+// Prunes the hypotheses whose starts are before the position, rescales the rest, and returns the
+// total probability that the pruned ones had. As with all pruning, the most probable hypothesis
+// stays, however early its start is. This happens once, and isn't an observation.
+pub fn Detector.prune_before(edit self, position: Int) -> ignorable F64 fails InvalidSetting {
+  if not (0 <= position < @observed()) {
+    fail InvalidSetting {
+      name: "position",
+      allowed: "at least 0 and less than the number observed",
+    }
+  }
+
+  discarded = @beliefs.prune_before(position)
+  @total_discarded += discarded
+  @evidence.keep_only(@beliefs.hypotheses)
+  discarded
 }
 
 // Returns the number of values so far, which is also the position of the next one. Outliers and

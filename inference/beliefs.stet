@@ -44,17 +44,24 @@ pub type Beliefs<M: Model> {
 
   // Every value taken in so far. Only proofs see this, so it takes no memory.
   pub readonly history: ProofOnly<List<M.Value>> = proof_only([]),
+
+  // Whether `prune_before` has ever removed a hypothesis.
+  pub readonly was_cut: ProofOnly<Bool> = proof_only(false),
 }
   claim @history.size == @taken
-  claim @hypotheses.size == min(@taken, @capacity)
+  claim min(@taken, 1) <= @hypotheses.size <= min(@taken, @capacity)
+  claim @was_cut or @hypotheses.size == min(@taken, @capacity)
   claim every i in 0..@hypotheses.size, j in 0..i { @hypotheses[j].start < @hypotheses[i].start }
   claim is_in_order(@hypotheses)
   claim every each in @hypotheses {
     each.index < @taken and M.summarizes(each.summary, @history[each.index..])
   }
 
-  // Pruning never leaves a regime with no hypothesis of about its length.
-  claim if has_room_to_cover(@capacity, @taken) { covers_every_length(@hypotheses, @taken) }
+  // Pruning never leaves a regime with no hypothesis of about its length. But a cut can leave a
+  // hole after the oldest, by sparing it.
+  claim if has_room_to_cover(@capacity, @taken) {
+    covers_every_length(@hypotheses, Int(@was_cut), @taken)
+  }
 
 pub fn Beliefs.new(take model: M, expected_gap: ExpectedGap, capacity: Capacity) -> Beliefs<M> {
   Beliefs { model, expected_gap, capacity }
@@ -98,6 +105,25 @@ pub fn Beliefs.observe(edit self, value: M.Value, position: Size, log_likelihood
   @taken += 1
   @history = proof_only(@history + [value])
   discarded
+}
+
+// Drops the hypotheses that start before the position, apart from the most probable of all, and
+// returns the probability that they had.
+pub fn Beliefs.prune_before(edit self, position: Size) -> F64 {
+  proved require @taken > 0
+
+  best = most_probable(@hypotheses)
+  cut = @hypotheses.partition_point(each => each.start < position)
+  var dropped = copy @hypotheses[..cut], kept = copy @hypotheses[cut..]
+  if best < cut { kept.insert(0, dropped.remove(best)) }
+
+  // Rescaling would round the probabilities again.
+  if dropped.is_empty() { return 0.0 }
+
+  normalize(edit kept)
+  @hypotheses = kept
+  @was_cut = proof_only(true)
+  dropped.sum(each => each.probability())
 }
 
 // Reweighs each hypothesis by how well it predicted the value, and adds one that starts with it.
@@ -216,15 +242,15 @@ fn prune<Summary: Owned + Copy>(
   claim keeps_the_best(old hypotheses, hypotheses)
   claim drops_only_the_least_useful(old hypotheses, hypotheses)
   claim reports_the_loss(old hypotheses, hypotheses, result)
-  claim if has_room_to_cover(capacity, taken) and covers_every_length(old hypotheses, taken) {
-    covers_every_length(hypotheses, taken)
+  claim every first in 0..=1 {
+    if has_room_to_cover(capacity, taken) and covers_every_length(old hypotheses, first, taken) {
+      covers_every_length(hypotheses, first, taken)
+    }
   }
 
   if hypotheses.size <= capacity { return 0.0 }
   at = least_useful(hypotheses)
-  proof if at > 0
-      and has_room_to_cover(capacity, taken)
-      and covers_every_length(hypotheses, taken) {
+  proof if at > 0 and has_room_to_cover(capacity, taken) {
     coverage.no_hole_without(hypotheses, at, capacity, taken)
   }
 

@@ -29,18 +29,20 @@ pub fn is_wide(spans: [Int], at: Size) -> Bool {
   spans.size >= 8 and spans[at] >= 2 and spans.count(each => each >= spans[at]) <= spans.size / 4
 }
 
-// The newest hypothesis has one value, and none is more than twice as long as the next. So every
-// length up to the longest has a hypothesis within a factor of two.
+// Of the hypotheses from position `first` on, the newest has one value, and none is more than twice
+// as long as the next. So every length up to their longest has one within a factor of two.
 pub spec fn covers_every_length<Summary: Owned + Copy>(
   hypotheses: [Hypothesis<Summary>],
+  first: Int,
   taken: Int,
 ) -> Bool {
   every at, each in hypotheses {
-    if at == hypotheses.size - 1 {
-      taken - each.index == 1
-    } else {
-      taken - each.index <= 2 * (taken - hypotheses[at + 1].index)
-    }
+    at < first
+      or if at == hypotheses.size - 1 {
+        taken - each.index == 1
+      } else {
+        taken - each.index <= 2 * (taken - hypotheses[at + 1].index)
+      }
   }
 }
 

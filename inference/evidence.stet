@@ -94,6 +94,11 @@ pub fn Evidence.extended(
   }
 }
 
+// Drops the tallies of the starts that were pruned on request. `kept` is what that left.
+pub fn Evidence.keep_only(edit self, kept: [Hypothesis<M.Summary>]) {
+  @tallies = kept.map(each => @tallies[@tallies.partition_point(tally => tally.start < each.index)])
+}
+
 fn Evidence.is_repeat(self, value: M.Value) -> Bool {
   @latest is some(latest) and M.are_surely_equal(latest, value)
 }

@@ -6,24 +6,27 @@ import regime {
 }
 import ./blind { Blind }
 
-const calm = List.filled_by(40, at => if at % 2 == 0 { 19.0 } else { 21.0 })
+pub const calm = List.filled_by(40, at => if at % 2 == 0 { 19.0 } else { 21.0 })
 
-fn sensor(outliers: SetAside? = SetAside {}, max_hypotheses: Int = 200) -> Detector<Measurements> {
+pub fn sensor(
+  outliers: SetAside? = SetAside {},
+  max_hypotheses: Int = 200,
+) -> Detector<Measurements> {
   Detector.new(Measurements(20.0, 10.0, 1.0), 100.0, max_hypotheses, outliers: outliers)
 }
 
-fn feed<M: Model>(
+pub fn feed<M: Model>(
   edit detector: Detector<M>,
   values: [M.Value],
 ) -> ignorable List<Update<M.Value>> {
   values.map(value => detector.observe(value))
 }
 
-fn changes<Value: Plain>(updates: [Update<Value>]) -> List<Change> {
+pub fn changes<Value: Plain>(updates: [Update<Value>]) -> List<Change> {
   updates.filter_map(update => update.change)
 }
 
-fn pairs<Value: Plain>(observations: [Observation<Value>]) -> List<(Int, Value)> {
+pub fn pairs<Value: Plain>(observations: [Observation<Value>]) -> List<(Int, Value)> {
   observations.map(each => (each.position, each.value))
 }
 

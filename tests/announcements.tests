@@ -3,6 +3,7 @@
 
 import random
 import regime { Change, Detector, Outcomes }
+import ./schedule { Requests, due }
 
 // The chance that one regime has just these outcomes, if every chance of a yes is equally likely.
 fn chance_of(run: [Bool]) -> F64 {
@@ -66,6 +67,7 @@ fn expect_plain_changes(
   capacity: Int,
   min_support: F64,
   period: Int,
+  requests: Requests? = none,
 ) -> Int {
   var detector = Detector.new(Outcomes(), gap, capacity, min_support, period)
   var rows = List<List<F64>>(), changes = List<Change>()
@@ -78,6 +80,7 @@ fn expect_plain_changes(
     var row = List.filled(at + 1, 0.0)
     for each in detector.hypotheses() { row[each.start] = each.probability() }
     rows.push(row)
+    if due(requests, at + 1) is some(position) { detector.prune_before(position) }
   }
 
   expect changes == plain_changes(values, rows, min_support, period)
@@ -104,4 +107,14 @@ test "announcements agree with the plain version on streams that keep changing" 
 
   // At the short gap a newer change is always likely, so support may never last a whole period.
   if gap == 50.0 { expect count >= 3 }
+}
+
+// The plain version isn't told of the requests, so its periods and its evidence owe nothing to
+// them.
+test "announcements agree with the plain version when old starts are pruned on request" {
+  var rng = random.new(each(0..3))
+  values = List.filled_by(200, at => rng.chance(if at / 25 % 2 == 0 { 0.1 } else { 0.8 }))
+  requests = Requests { interval: each(1, 7, 20), kept: each(1, 4, 20) }
+  count = expect_plain_changes(values, 50.0, each(6, 50), each(0.5, 0.9), each(1, 5), requests)
+  if requests.kept == 20 { expect count >= 3 }
 }

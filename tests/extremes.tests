@@ -2,6 +2,7 @@
 // range, where an overflow or a NaN would show.
 
 import regime { Counts, Detector, Measurements, Model, Outcomes, SetAside }
+import ./schedule { Requests, due }
 
 type Pick = Int where 0 <= it <= 4
 type Picks = List<Pick> where it.size <= 12
@@ -14,9 +15,16 @@ fn expect_usable<M: Model>(take model: M, values: [M.Value], gap_pick: Pick, cap
     rule = SetAside { limit, longest_burst: 1 }
     expect_usable_answers(Detector.new(model, gap, capacity, 0.5, 2, rule), values)
   }
+
+  detector = Detector.new(model, gap, capacity, 0.5, 2, SetAside { longest_burst: 1 })
+  expect_usable_answers(detector, values, Requests { interval: 3, kept: 2 })
 }
 
-fn expect_usable_answers<M: Model>(take detector: Detector<M>, values: [M.Value]) {
+fn expect_usable_answers<M: Model>(
+  take detector: Detector<M>,
+  values: [M.Value],
+  requests: Requests? = none,
+) {
   var last_start = 0
   for value in values {
     expect detector.log_likelihood(value).is_finite()
@@ -24,6 +32,10 @@ fn expect_usable_answers<M: Model>(take detector: Detector<M>, values: [M.Value]
     update = detector.observe(value)
     taken_in = waited + 1 - update.outliers.size - detector.waiting().size
     expect 0.0 <= update.discarded <= (0.5 + 1e-12) * F64(taken_in)
+    if due(requests, detector.observed()) is some(position) {
+      expect 0.0 <= detector.prune_before(position) < 1.0
+    }
+
     expect detector.hypotheses().sum(each => each.probability()).is_near(1.0, 1e-12)
     expect detector.hypotheses().all(each => 0.0 <= each.probability() <= 1.0)
     expect 1 <= detector.relevant_past(1.0) <= detector.observed()

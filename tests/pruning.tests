@@ -1,6 +1,7 @@
 import random
 import regime { Detector, Outcomes }
 import ./blind { Blind }
+import ./schedule { Requests, due }
 
 type Capacity = Int where 1 <= it <= 9
 type Guess { start: Int, probability: F64 }
@@ -46,7 +47,31 @@ fn least_useful(guesses: [Guess]) -> List<Int> {
   older.filter(guess => guess.probability <= least * (1.0 + 1e-12)).map(guess => guess.start)
 }
 
-fn expect_plain_pruning(values: [Bool], capacity: Int) {
+// Asks the detector to prune, and returns the guesses that should remain.
+fn expect_plain_request(
+  edit detector: Detector<Outcomes>,
+  guesses: [Guess],
+  position: Int,
+) -> List<Guess> {
+  before = detector
+  kept =
+    guesses.filter(guess => guess.start >= position or guess.start == before.most_likely()?.start)
+  share = kept.sum(guess => guess.probability)
+  discarded = detector.prune_before(position)
+  expect discarded.is_near(1.0 - share, 1e-12)
+  expect detector.total_discarded == before.total_discarded + discarded
+  expect detector.observed() == before.observed() and detector.last_change == before.last_change
+  expect detector.hypotheses().map(each => each.start) == kept.map(guess => guess.start)
+  for place, hypothesis in detector.hypotheses() {
+    expect hypothesis.probability().is_near(kept[place].probability / share, 1e-12)
+    expect before.hypotheses()
+      .any(each => each.start == hypothesis.start and each.summary == hypothesis.summary)
+  }
+
+  kept.map(guess => Guess { ..guess, probability: guess.probability / share })
+}
+
+fn expect_plain_pruning(values: [Bool], capacity: Int, requests: Requests? = none) {
   gap = each(2.0, 30.0)
   var detector = Detector.new(Outcomes(), gap, capacity)
   var guesses = List<Guess>(), total_discarded = 0.0
@@ -54,7 +79,7 @@ fn expect_plain_pruning(values: [Bool], capacity: Int) {
     unpruned = reweighed(guesses, values[..at + 1], gap)
     update = detector.observe(value)
     kept = unpruned.filter(guess => detector.hypotheses().any(each => each.start == guess.start))
-    expect detector.hypotheses().size == kept.size and kept.size == min(at + 1, capacity)
+    expect detector.hypotheses().size == kept.size and kept.size == min(unpruned.size, capacity)
     for dropped in unpruned.filter(guess => not kept.has(guess)) {
       expect least_useful(unpruned).has(dropped.start)
     }
@@ -74,6 +99,11 @@ fn expect_plain_pruning(values: [Bool], capacity: Int) {
       expect hypothesis.summary.size == since.size
       expect hypothesis.summary.yes_count == since.count(is_yes => is_yes)
     }
+
+    if due(requests, at + 1) is some(position) {
+      guesses = expect_plain_request(edit detector, guesses, position)
+      total_discarded = detector.total_discarded
+    }
   }
 }
 
@@ -84,13 +114,23 @@ test "pruning drops the least useful, keeps the best, reports the loss, and resc
   expect_plain_pruning(values, capacity)
 }
 
+test "pruning agrees with the plain version when it's also asked for" (
+  values: List<Bool>,
+  capacity: Capacity,
+  requests: Requests,
+) {
+  expect_plain_pruning(values, capacity, requests)
+}
+
 test "pruning agrees with the plain version on a longer stream, with more room" {
   var rng = random.new(7), values = List<Bool>()
   for at in 0..150 {
     values.push(rng.chance(if at / 50 == 1 { 0.9 } else { 0.2 }))
   }
 
-  expect_plain_pruning(values, each(11, 12, 40))
+  requests: Requests? =
+    each(none, Requests { interval: 20, kept: 20 }, Requests { interval: 7, kept: 2 })
+  expect_plain_pruning(values, each(11, 12, 40), requests)
 }
 
 test "of two that are equally improbable, the later start is dropped" {

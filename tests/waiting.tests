@@ -6,6 +6,7 @@ import regime {
   Change, Counts, Detector, InvalidValue, Measurements, Model, Observation, Prediction, SetAside,
   Update,
 }
+import ./schedule { Requests, due }
 
 type Pick = Int where 0 <= it <= 3
 type Settings { gap: Pick, capacity: Pick, limit: Pick, burst: Pick, has_spare_period: Bool }
@@ -62,6 +63,23 @@ fn Reference.observe(
   update
 }
 
+// Makes the same request of both. The plain detector's position is that of the next value taken in.
+fn Reference.expect_same_pruning<M: Model of Equal>(
+  edit self,
+  edit detector: Detector<M>,
+  position: Size,
+) {
+  if @positions.find_where(taken => taken >= position) is some(index) {
+    expect detector.prune_before(position) == @plain.prune_before(index)
+  } else {
+    // The plain detector has no such value yet, so this request is only tried on a copy.
+    var asked = copy detector
+    asked.prune_before(position)
+    expect asked.hypotheses() is [only] and only.start == detector.most_likely()?.start
+    expect asked.waiting() == detector.waiting()
+  }
+}
+
 fn expect_same_answers<M: Model of Equal>(
   detector: Detector<M>,
   reference: Reference<M>,
@@ -97,6 +115,7 @@ fn compare<M: Model of Equal>(
   model: M,
   values: [M.Value],
   distance: fn(M.Value, Prediction) -> F64,
+  requests: Requests? = none,
 ) -> ignorable Reference<M> {
   rule = settings.rule()
   var detector = settings.detector(model, rule), observed = 0
@@ -113,16 +132,24 @@ fn compare<M: Model of Equal>(
       expect detector.observe(value) fails InvalidValue(refusal) and refusal.position == observed
     }
 
+    if due(requests, observed) is some(position) {
+      reference.expect_same_pruning(edit detector, position)
+    }
+
     if observed > 0 { expect_same_answers(detector, reference, observed) }
   }
 
   reference
 }
 
-fn compare_readings(settings: Settings, readings: [F64]) -> ignorable Reference<Measurements> {
+fn compare_readings(
+  settings: Settings,
+  readings: [F64],
+  requests: Requests? = none,
+) -> ignorable Reference<Measurements> {
   compare(settings, Measurements(20.0, 10.0, 1.0), readings, (value, expected) => {
     (value - expected.mean).abs() / expected.variance.sqrt()
-  })
+  }, requests)
 }
 
 // Each run is one to four of the same value, so that bursts of every length are common.
@@ -134,6 +161,14 @@ fn expand<Value: Plain>(runs: Runs, choices: [Value]) -> List<Value> {
 
 test "measurements agree with the plain detector" (settings: Settings, runs: Runs) {
   compare_readings(settings, expand(runs, [20.0, 23.0, each(0.0, -1e50), F64.nan()]))
+}
+
+test "requests to prune agree with the plain detector" (
+  settings: Settings,
+  runs: Runs,
+  requests: Requests,
+) {
+  compare_readings(settings, expand(runs, [20.0, 23.0, 0.0, F64.nan()]), requests)
 }
 
 test "counts agree with the plain detector" (settings: Settings, runs: Runs) {

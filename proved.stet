@@ -64,6 +64,17 @@ pub fn observe_outcome(edit detector: Detector<Outcomes>, value: Bool) -> Update
   detector.observe(value)
 }
 
+pub fn prune_each_model(
+  edit measurements: Detector<Measurements>,
+  edit counts: Detector<Counts>,
+  edit outcomes: Detector<Outcomes>,
+  position: Int,
+) {
+  measurements.prune_before(position)
+  counts.prune_before(position)
+  outcomes.prune_before(position)
+}
+
 pub fn ask_each_model(
   measurements: Detector<Measurements>,
   counts: Detector<Counts>,

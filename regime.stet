@@ -155,6 +155,7 @@ pub fn Detector.new(
   claim if succeeds {
     result.observed() == 0
       and result.total_discarded == 0.0
+      and not result.beliefs.was_cut
       and identical(result.beliefs.model, model)
       and result.beliefs.expected_gap == expected_gap
       and result.beliefs.capacity == max_hypotheses
@@ -202,7 +203,7 @@ pub fn Detector.new(
 pub fn Detector.observe(edit self, value: M.Value) -> ignorable Update<M.Value> fails InvalidValue {
   claim fails == not M.accepts(value)
   claim if fails { identical(self, old self) }
-  claim @has_settings_of(old self)
+  claim @has_settings_of(old self) and @beliefs.was_cut == old @beliefs.was_cut
 
   spec is_wild = old @set_aside is some(rule) and (old self).is_wild(value, rule.limit)
   spec has_room = old @set_aside is some(rule) and old @waiting().size < rule.longest_burst
@@ -291,6 +292,7 @@ spec fn Detector.is_one_step_from(
 
   identical(@ledger.taken, before.ledger.taken + [next])
     and identical(@beliefs.history, before.beliefs.history + [next.value])
+    and @hypotheses().size == min(unpruned.size, @beliefs.capacity)
     and beliefs.keeps_the_best(unpruned, @hypotheses())
     and beliefs.drops_only_the_least_useful(unpruned, @hypotheses())
     and beliefs.reports_the_loss(unpruned, @hypotheses(), update.discarded)
@@ -323,6 +325,7 @@ fn Detector.take_in_burst(edit self, burst: [Observation<M.Value>]) -> Update<M.
   proved require every at, each in burst { each.position == @observed() + at }
 
   claim @has_settings_of(old self) and @announces(old self, result.change)
+  claim @beliefs.was_cut == old @beliefs.was_cut
   claim identical(@ledger.taken, old @ledger.taken + burst) and @ledger.waiting.is_empty()
   claim identical(@ledger.outliers, old @ledger.outliers) and result.outliers.is_empty()
   claim if result.change is not none { @varies_after(old @evidence.known_start) }
@@ -349,6 +352,7 @@ fn Detector.take_in(edit self, value: M.Value) -> Update<M.Value> {
   proved require @ledger.waiting.is_empty()
 
   claim @has_settings_of(old self) and @announces(old self, result.change)
+  claim @beliefs.was_cut == old @beliefs.was_cut
   claim @is_one_step_from(old self, Observation { position: old @observed(), value }, result)
   claim identical(@ledger.outliers, old @ledger.outliers) and @ledger.waiting.is_empty()
   claim if result.change is not none { @varies_after(old @evidence.known_start) }
@@ -406,6 +410,31 @@ fn guesses<M: Model>(hypotheses: [Hypothesis<M.Summary>], evidence: Evidence<M>)
 // total probability that the pruned ones had. As with all pruning, the most probable hypothesis
 // stays, however early its start is. This happens once, and isn't an observation.
 pub fn Detector.prune_before(edit self, position: Int) -> ignorable F64 fails InvalidSetting {
+  claim succeeds == (0 <= position < old @observed())
+  claim if fails { identical(self, old self) }
+  claim if succeeds {
+    beliefs.is_cut_at(old @hypotheses(), @hypotheses(), position, result)
+      and identical(@total_discarded, old @total_discarded + result)
+  }
+
+  // No request loses the best guess, or leaves a running detector with nothing to predict from.
+  claim beliefs.keeps_the_best(old @hypotheses(), @hypotheses())
+  claim @hypotheses().is_empty() == (@observed() == 0)
+
+  // If there's nothing to prune, the probabilities aren't even rounded again.
+  claim if succeeds and @hypotheses().size == old @hypotheses().size {
+    result == 0.0 and identical(@beliefs, old @beliefs)
+  }
+
+  claim if (old @hypotheses()).all(each => each.start >= position) {
+    @hypotheses().size == old @hypotheses().size
+  }
+
+  // It isn't an observation, and each remaining start keeps its evidence.
+  claim @has_settings_of(old self) and @evidence.is_part_of(old @evidence)
+  claim identical(@ledger, old @ledger) and identical(@confirmer, old @confirmer)
+  claim identical(@last_change, old @last_change) and @holding_since == old @holding_since
+
   if not (0 <= position < @observed()) {
     fail InvalidSetting {
       name: "position",

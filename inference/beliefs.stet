@@ -94,7 +94,8 @@ pub fn Beliefs.observe(edit self, value: M.Value, position: Size, log_likelihood
 
   spec unpruned = (old self).reweighed(value, position, log_likelihoods)
 
-  claim identical(@history, old @history + [value])
+  claim identical(@history, old @history + [value]) and @was_cut == old @was_cut
+  claim @hypotheses.size == min(unpruned.size, @capacity)
   claim keeps_the_best(unpruned, @hypotheses)
   claim drops_only_the_least_useful(unpruned, @hypotheses)
   claim reports_the_loss(unpruned, @hypotheses, result)
@@ -112,15 +113,32 @@ pub fn Beliefs.observe(edit self, value: M.Value, position: Size, log_likelihood
 pub fn Beliefs.prune_before(edit self, position: Size) -> F64 {
   proved require @taken > 0
 
+  claim is_cut_at(old @hypotheses, @hypotheses, position, result)
+  claim if @hypotheses.size == old @hypotheses.size { identical(self, old self) and result == 0.0 }
+
   best = most_probable(@hypotheses)
   cut = @hypotheses.partition_point(each => each.start < position)
   var dropped = copy @hypotheses[..cut], kept = copy @hypotheses[cut..]
   if best < cut { kept.insert(0, dropped.remove(best)) }
+  prove identical(dropped, too_early(@hypotheses, position, @hypotheses[best].start)) by {
+    too_early_come_first(@hypotheses, position, cut, best, @hypotheses.size)
+  }
+
+  prove every at in 0..@hypotheses.size {
+    if is_most_probable(@hypotheses, at) { at == best }
+  }
+
+  prove keeps_just(@hypotheses, kept, position, @hypotheses[best].start)
 
   // Rescaling would round the probabilities again.
   if dropped.is_empty() { return 0.0 }
 
   normalize(edit kept)
+  prove keeps_just(@hypotheses, kept, position, @hypotheses[best].start)
+  prove identical(
+    dropped.sum(each => each.probability()),
+    too_early(@hypotheses, position, @hypotheses[best].start).sum(each => each.probability()),
+  )
   @hypotheses = kept
   @was_cut = proof_only(true)
   dropped.sum(each => each.probability())
@@ -227,6 +245,81 @@ pub spec fn reports_the_loss<Summary: Owned + Copy>(
     identical(reported, before[gone].probability()) and every at, kept in after {
       is_same_guess(kept, before[if at < gone { at } else { at + 1 }])
     }
+  }
+}
+
+// Just the most probable hypothesis and those from the position on are still there, and the total
+// probability of the others is reported.
+pub spec fn is_cut_at<Summary: Owned + Copy>(
+  before: [Hypothesis<Summary>],
+  after: [Hypothesis<Summary>],
+  position: Int,
+  reported: F64,
+) -> Bool {
+  every at, best in before {
+    if is_most_probable(before, at) {
+      keeps_just(before, after, position, best.start)
+        and identical(
+          reported,
+          too_early(before, position, best.start).sum(each => each.probability()),
+        )
+    }
+  }
+}
+
+spec fn keeps_just<Summary: Owned + Copy>(
+  before: [Hypothesis<Summary>],
+  after: [Hypothesis<Summary>],
+  position: Int,
+  spared: Int,
+) -> Bool {
+  has_all = every each in before {
+    is_too_early(each.start, position, spared) or any kept in after { is_same_guess(kept, each) }
+  }
+
+  has_all and every kept in after {
+    not is_too_early(kept.start, position, spared)
+      and any each in before { is_same_guess(kept, each) }
+  }
+}
+
+spec fn is_too_early(start: Int, position: Int, spared: Int) -> Bool {
+  start < position and start != spared
+}
+
+spec fn too_early<Summary: Owned + Copy>(
+  hypotheses: [Hypothesis<Summary>],
+  position: Int,
+  spared: Int,
+) -> [Hypothesis<Summary>] {
+  hypotheses.filter(each => is_too_early(each.start, position, spared))
+}
+
+// Of the first `end` hypotheses, those that are too early are the ones before `cut`, less `best`.
+proof fn too_early_come_first<Summary: Owned + Copy>(
+  hypotheses: [Hypothesis<Summary>],
+  position: Int,
+  cut: Int,
+  best: Int,
+  end: Int,
+) {
+  require 0 <= best < hypotheses.size, 0 <= cut, 0 <= end <= hypotheses.size
+  require every at, each in hypotheses {
+    is_too_early(each.start, position, hypotheses[best].start) == (at < cut and at != best)
+  }
+
+  decreases end
+
+  spec early = hypotheses[..min(cut, end)]
+
+  claim identical(
+    too_early(hypotheses[..end], position, hypotheses[best].start),
+    if best < early.size { early[..best] + early[best + 1..] } else { early },
+  )
+
+  if end > 0 {
+    too_early_come_first(hypotheses, position, cut, best, end - 1)
+    prove identical(hypotheses[..end], hypotheses[..end - 1] + [hypotheses[end - 1]])
   }
 }
 

@@ -96,7 +96,21 @@ pub fn Evidence.extended(
 
 // Drops the tallies of the starts that were pruned on request. `kept` is what that left.
 pub fn Evidence.keep_only(edit self, kept: [Hypothesis<M.Summary>]) {
+  proved require every i in 0..@tallies.size, j in 0..i { @tallies[j].start < @tallies[i].start }
+  proved require every each in kept {
+    any tally in @tallies { tally.start == each.index }
+  }
+
+  claim @is_for(kept) and @is_part_of(old self)
+
   @tallies = kept.map(each => @tallies[@tallies.partition_point(tally => tally.start < each.index)])
+}
+
+// Nothing has changed since `before`, except that some tallies may be gone.
+pub spec fn Evidence.is_part_of(self, before: Evidence<M>) -> Bool {
+  identical(self, Evidence { ..before, tallies: @tallies }) and every tally in @tallies {
+    any earlier in before.tallies { identical(tally, earlier) }
+  }
 }
 
 fn Evidence.is_repeat(self, value: M.Value) -> Bool {

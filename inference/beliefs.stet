@@ -101,6 +101,9 @@ pub fn Beliefs.observe(edit self, value: M.Value, position: Size, log_likelihood
   claim reports_the_loss(unpruned, @hypotheses, result)
 
   var hypotheses = @reweighed(value, position, log_likelihoods)
+
+  // Without this step, it takes a long search to prove that the starts stay in order.
+  prove every i in 0..hypotheses.size, j in 0..i { hypotheses[j].start < hypotheses[i].start }
   discarded = prune(edit hypotheses, @capacity)
   @hypotheses = hypotheses
   @taken += 1
@@ -319,7 +322,6 @@ proof fn too_early_come_first<Summary: Owned + Copy>(
 
   if end > 0 {
     too_early_come_first(hypotheses, position, cut, best, end - 1)
-    prove identical(hypotheses[..end], hypotheses[..end - 1] + [hypotheses[end - 1]])
   }
 }
 

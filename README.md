@@ -58,6 +58,7 @@ measurements. For wild values, see "Setting outliers aside".
 | Call or field | What it gives |
 |-|-|
 | `observe(value)` | An update, with the `change` that this value confirmed, if any, the probability that pruning `discarded`, and any `outliers` that this value revealed |
+| `prune_before(position)` | Prunes the starts before that position, apart from the most probable, and gives the probability that they had. See "Pruning old starts" |
 | `most_likely()`, `likely_starts(count)`, `hypotheses()` | Hypotheses, each with a `start`, a `probability()` and a `summary` of the values since |
 | `chance_lasted(length)` | The probability that the regime has lasted at least that long |
 | `relevant_past(confidence = 0.9)` | How many of the latest values are in the regime, with that confidence |
@@ -111,6 +112,26 @@ is at least twice as long as their newer one. Those keep a start near any change
 slowly, such as a rare failure that stops. Such a change is confirmed later than it would be without
 pruning, and with fewer than about 24 hypotheses it can be missed, however small `discarded` is.
 If `discarded` is often large, raise `max_hypotheses`.
+
+## Pruning old starts
+When you archive older records, tell the detector where your records now begin. After the first example:
+
+```stet
+discarded = detector.prune_before(6)  // About 1.98e-6. The starts 6 to 11 remain.
+```
+The hypotheses that start before the position are pruned, even bridges and the newest quarter, and the
+rest are rescaled to add up to 1. The result is the probability that the pruned ones had, and it's
+added to `total_discarded`. If there's nothing to prune, it's 0, and nothing changes.
+
+**The most probable hypothesis always stays,** even if its start is before the position. So if the
+current regime began among the archived records, that one start can still be listed, or announced.
+
+- The position counts every accepted value, and may be an outlier's or a waiting value's. One that no
+  value has yet fails with `InvalidSetting`.
+- It happens once. New hypotheses fill the freed places before a value prunes any more.
+- It isn't an observation. It announces nothing, and neither advances a confirmation period nor
+  restarts it. Each remaining start keeps its evidence, which is still weighed against the whole of the
+  last announced regime, or the first. A pruned start's evidence no longer counts toward a change.
 
 ## Setting outliers aside
 A glitch looks just like the start of a real change. So a detector can be asked to wait and see.
@@ -185,12 +206,19 @@ In the rest, summaries, pruning, evidence and confirmation count only the values
 - Each hypothesis summarizes exactly the observations since its own start: their number, and their
   total, their number of yeses, or their running mean and squared deviations as floats round them.
 - There are never more than `max_hypotheses`, and no two have the same start.
-- Pruning keeps the most probable hypothesis (the earliest, in a tie). It drops one only when the
-  set is full, and that's the least probable that it doesn't spare (the latest, in a tie). It
+- Pruning keeps the most probable hypothesis (the earliest, in a tie). A value drops one only when
+  the set is full, and that's the least probable that it doesn't spare (the latest, in a tie). It
   reports the probability that it had. Adding those up for a burst is only tested.
+- `prune_before` leaves exactly the most probable hypothesis and those that start at the position or
+  later, each with its start, summary and evidence. It reports the total probability of the others,
+  and adds that to `total_discarded`. If there are none, it reports 0 and changes no probability.
+- `prune_before` leaves alone the confirmation period, the last change, the number observed, the
+  waiting values and the outliers. It refuses a position exactly when no value has it, and then
+  nothing changes.
 - For every length up to the longest hypothesis's, there's one within a factor of two. That's proved
   for the first 33 million values at the default `max_hypotheses`. Each 8 more or fewer doubles or
-  halves that, and it takes at least 8.
+  halves that, and it takes at least 8. Once `prune_before` has removed anything, it's proved up to
+  the second longest's, since sparing an old start can leave a hole after it.
 - A change is announced only when its range of starts has had both `min_support` and evidence at every
   observation of a whole confirmation period. One that holds for the whole period is announced on
   time. If starts tie for the best, that supposes evidence for each.
@@ -227,10 +255,13 @@ In the rest, summaries, pruning, evidence and confirmation count only the values
   way of cutting up a short stream, and with a plain version of pruning. They still add up to 1
   after a million values. Rounding does spoil them if a model is nearly certain of a rate and a count
   is absurdly far from it, as with `Counts(5.0, spread: 1e-9)` and the largest Int.
+- That the probabilities keep their proportions, and add up to 1, after `prune_before`. They're
+  compared with the plain version of pruning.
 - That the evidence is right. Announcements of outcomes are compared with a plain version that works
   it out from whole runs of values.
 - That with outliers set aside, the answers are exactly those of a plain detector given only the
-  values taken in, apart from positions and lengths. That test also works out which values are wild.
+  values taken in, and asked to prune the same starts, apart from positions and lengths. That test
+  also works out which values are wild.
 - That steady streams seldom raise an alarm, even with glitches if those are set aside.
 - The predictions and `log_likelihood`, against Bayes' rule and each other.
 - That the running mean and squared deviations stay close to the exact ones.

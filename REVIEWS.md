@@ -1,0 +1,71 @@
+# Reviews
+
+## 2027-01-08, of 8be741a
+
+**What I tried,** all through a caller that isn't committed. Only the bug below turned up.
+- 10,000 random runs against a separate version written from README.md and NOTES.md. They mixed all
+  three models, 1 to 200 hypotheses, outliers, refused values and about 110,000 requests to prune.
+  Every answer agreed. 18 runs were cut short at a near tie.
+- 20,000 runs at the ends of every range: no panic, no NaN, and the probabilities added up to 1.
+- 32,000 single steps without noise, with and without requests: none was announced twice.
+- Streams of 100,000 noisy values with known changes, under five schedules of archiving.
+- 20,000 hypotheses, and 100,000 waiting values. Nothing was unduly slow.
+- I didn't try a model of a user's own.
+
+Unless a case says otherwise, the detector is `Detector.new(Measurements(20.0, 10.0, 1.0), 100.0)`.
+*Calm* is the 40 readings 19, 21, 19, 21 and so on. *Keeping N* means calling
+`prune_before(observed() - N)` after each value, once there are N.
+
+### Bug: with frequent `prune_before`, one change can be announced twice, first from before it happened
+**Input.** 1,500 readings: 19 at even positions and 21 at odd ones, except for one 25 at position 399.
+From position 700 on, each is 1 higher. Keep 10 up to and including position 899, and then stop asking.
+
+**Right answer.** At most one announcement, since there's one change and no noise. SPEC.md says "never
+twice", as does rule 6 in NOTES.md. With no requests there's just one, with start 701, confirmed at
+727. With the same requests and no step at 700 there's none, so the 25 isn't a change.
+
+**What it did.** It announced two:
+
+| `start` | `confirmed_at` | `support` |
+|-|-|-|
+| 400 | 869 | 0.993 |
+| 891 | 973 | 0.953 |
+
+The first is dated 300 readings before the step, and 460 before the oldest record that's kept.
+
+**It also happens on a steady schedule.** With `rng = random.new(486)`, take 900 readings of
+`20.0 + rng.normal()`, each 1 higher from position 600 on, and keep 50 throughout. It announces start
+510 at 638 (support 0.995), and then start 643 at 691 (0.987). With no requests there's just start
+601, at 626.
+
+It's rare. Of seeds 0 to 999, this one announced the change twice in that way, and four more dated it
+over 50 readings too early. I saw it only with small changes, and with 50 records kept or fewer. My
+separate version gives the same two announcements for the first input, so the written rules allow them.
+
+### For the owner to decide
+Each of these follows the written rules, and could hurt a user.
+
+1. **With outliers set aside, a lasting change can be thrown away for good.** Give `SetAside {}` calm,
+   and then 19, 30, 21, 30 repeated 250 times. 499 of those 1,000 values become outliers, nothing is
+   announced, and it predicts 20 ± 1. With the setting off, a change is announced at 46. A sensor that
+   reads whole numbers meets this easily. After forty 20s, and then 20, 21, 20, 19 repeated 250 times,
+   every 19 and 21 is set aside although `noise` is 1, and the next value is put at 20 ± 0.06. README.md
+   only warns that a change can lose its first values and be dated late.
+2. **Archived starts are still listed and announced,** which is what the ticket wanted to end.
+   - After calm, `prune_before(20)` leaves start 0 with 0.994. That's the usual result on a steady
+     stream. It's the open question in NOTES.md, where the ticket and SPEC.md disagree.
+   - A waiting value is a second way, which README.md doesn't mention. With `SetAside {}`, give calm,
+     29, 31, `prune_before(41)`, 29, 31, 29. It announces start 40.
+3. **Frequent requests can hide a slow change, with no warning.** With `Outcomes(0.05)` and a gap of
+   1,000, let the chance of a yes switch between 5% and 0 every 1,000 values. Of 99 such regimes, all
+   got an announcement with no requests, and 28 did when keeping 100. All did if the same request came
+   only every 100 values. Rule 8 in NOTES.md allows this, but README.md gives no advice on it.
+4. **One odd reading just before a request shortens the relevant past.** Give calm five times, 25,
+   `prune_before(100)`, and calm again. Start 0 wasn't the most probable at that moment, so it goes,
+   and `relevant_past()` is 40. It's 241 if the request comes at the end, or not at all.
+5. **A request can cancel a pending change,** though the ticket says that it doesn't restart a period.
+   Calm three times, 28, and then calm announces start 121 at 125. With `prune_before(121)` after
+   position 123, nothing is announced, since the evidence was start 120's. NOTES.md has this rule.
+6. **A short gap or a high support is accepted, and can then announce nothing.** With `Outcomes()`, 100
+   noes and 300 yeses give no change at a gap of 10, or at a gap of 100 with a support of 0.99.
+   README.md warns of it, but `Detector.new` doesn't.

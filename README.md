@@ -192,63 +192,77 @@ of the value that completed its period, even if that value waited and a later up
   lose its first values as outliers, and be dated late.
 
 ## What's proved
-For all three models, on any stream:
+These hold for all three models, on any stream. "Where the proofs stop", below, applies to them all.
+
+**Values and settings.**
+- A setting is refused exactly when it's outside its range. Accepted settings stay as they were given.
+- `observe` refuses a value exactly when it's outside its model's range, and then nothing changes.
 - Every accepted value is just one of these: taken in, reported once as an outlier, or still waiting.
   No more than `longest_burst` ever wait. The first value is always taken in, and so is a yes or a
-  no, and every value with the setting off.
+  no, and every value if outliers aren't set aside.
 - Wild values wait, become outliers or are taken in by the rules above. One that waits changes no
   hypothesis, evidence or confirmation period. Which values are wild is only tested.
-- No change is lost by waiting: an update reports the change that any value it took in confirmed.
+- An update reports the change that any value it took in confirmed, even a value that had waited.
 - A start is the position of a value that was taken in, and so are a change's `supported_since` and
-  `confirmed_at`. Its range opens one position after the last change's ended.
+  `confirmed_at`.
 
 In the rest, summaries, pruning, evidence and confirmation count only the values that were taken in.
+
+**Hypotheses and pruning.**
 - Each hypothesis summarizes exactly the observations since its own start: their number, and their
   total, their number of yeses, or their running mean and squared deviations as floats round them.
 - There are never more than `max_hypotheses`, and no two have the same start.
-- Pruning keeps the most probable hypothesis (the earliest, in a tie). A value drops one only when
-  the set is full, and that's the least probable that it doesn't spare (the latest, in a tie). It
-  reports the probability that it had. Adding those up for a burst is only tested.
+- Pruning keeps the most probable hypothesis (the earliest, in a tie).
+- A value prunes a hypothesis only when the set is full. It takes the least probable that isn't a
+  bridge or in the newest quarter (the latest, in a tie), and reports the probability that it had.
+  Adding those up for a burst is only tested.
 - `prune_before` leaves exactly the most probable hypothesis and those that start at the position or
   later, each with its start, summary and evidence. It reports the total probability of the others,
   and adds that to `total_discarded`. If there are none, it reports 0 and changes no probability.
 - `prune_before` leaves alone the confirmation period, the last change, the number observed, the
-  waiting values and the outliers. It refuses a position exactly when no value has it, and then
-  nothing changes.
-- For every length up to the longest hypothesis's, there's one within a factor of two. That's proved
-  for the first 33 million values at the default `max_hypotheses`. Each 8 more or fewer doubles or
-  halves that, and it takes at least 8. Once `prune_before` has removed anything, it's proved up to
-  the second longest's, since sparing an old start can leave a hole after it.
+  waiting values and the outliers. The next value can still drop a pending change, if its support or
+  evidence was pruned.
+- `prune_before` refuses a position exactly when no value has it, and then nothing changes.
+- No hypothesis is more than twice as long as the next newer one, and the newest has one value. The
+  oldest is an exception once `prune_before` has removed anything. This is proved for the first
+  33 million values at the default `max_hypotheses` of 200. That number doubles with each 8 more
+  hypotheses, and halves with each 8 fewer. With under 8, it isn't proved.
+
+**Announcements.**
 - A change is announced only when its range of starts has had both `min_support` and evidence at every
   observation of a whole confirmation period. One that holds for the whole period is announced on
-  time. If starts tie for the best, that supposes evidence for each.
-- Nothing is announced while the values are all the same, whatever the settings. That holds from the
-  first value on, and from the last announced start on.
-- The summary that stands for no change is of exactly the values since the last announced start, or
-  since the first value.
+  time. If several starts tie for the best, that's proved only if each has evidence.
+- Nothing is announced while the values since the last announced start are all the same, whatever the
+  settings. Before the first announcement, that means all the values so far.
+- The summary of "no change", which evidence is weighed against, is of exactly the values since the last
+  announced start, or of all of them if there's none.
 - A change's `support` is the probability of its range when it's confirmed, and no start in that
   range is then more probable than its `start`. Every start before the range is less probable.
-- No start counts toward two announcements, and each announced start is later than the one before.
+- Each change's range begins just after the previous one's ends. So no start counts toward two
+  announcements, and each announced start is later than the one before.
 - `last_change` is the latest announcement, or none if there hasn't been one.
+
+**Answers.**
 - `most_likely` gives the most probable hypothesis, and `likely_starts` the most probable few, in order.
-- `chance_lasted` is the share of the probability that's held by the hypotheses that are that long.
+- `chance_lasted` is the share of the probability that's held by hypotheses at least that long.
 - `relevant_past` is the length of one of the hypotheses, or 0 before the first value. Every length
   up to it has a `chance_lasted` of at least the confidence, and no greater length does.
-- `observe` refuses a value exactly when it's outside its model's range, and then nothing changes.
-- A setting is refused exactly when it's outside its range. The model and every setting then stay as
-  they were given.
 
 **Where the proofs stop.**
-- They take the probabilities and each start's evidence as the detector works them out, and don't
-  show that those are right.
-- They tell changes apart by their ranges of starts. Noise soon after a real change can still be
-  announced as another, most often with a short gap or a low `min_support`.
+- They take the probabilities and each start's evidence as the detector works them out. They don't
+  show that those are right, or that evidence means a ratio of 100.
+- They speak only of the starts that pruning has left. If the true start was pruned, a change can be
+  missed, or announced with high support at a start that's far from it.
+- They don't show that one real change is announced only once, just that two announcements never
+  share a start. Noise soon after a real change can be announced as another, most often with a short
+  gap or a low `min_support`. Frequent calls of `prune_before` that keep few records can get a change
+  announced twice even without noise. REVIEWS.md has an example.
 - The second sentence about `relevant_past` supposes that no probability is negative, and that their
-  total is positive and finite. That's only tested, since the prover can't follow `exp`.
+  total is positive and finite. That's only tested.
 - They're about calls that return, and don't rule out a panic.
-- They don't cover a model of your own. If it follows Bayes' rule for independent values, then those
-  that are all the same are no evidence, apart from rounding. To rule that out too, give it the
-  optional member `are_surely_equal`.
+- They don't cover a model of your own. If it follows Bayes' rule for independent values, then only
+  rounding could get a change announced while the values are all the same. To rule that out too, give
+  it the optional member `are_surely_equal`.
 
 ## What's only tested
 - That the probabilities and the rescaling are right. They're compared with Bayes' rule over every
@@ -270,7 +284,7 @@ In the rest, summaries, pruning, evidence and confirmation count only the values
 - That a change whose evidence comes slowly is noticed, and that a blatant one is announced if the
   period is as short as advised.
 - That one real change gives one announcement. That's statistical, and is tried on noisy streams of
-  up to a million values.
+  up to a million values. Frequent calls of `prune_before` can break it, as said above.
 
 ## What's checked on every call
 - That each hypothesis's log probability stays finite, which is also tested at the ends of every range.

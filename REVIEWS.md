@@ -4,7 +4,7 @@
 
 **What I tried,** all through a caller that isn't committed. Only the bug below turned up.
 - 10,000 random runs against a separate version written from README.md and NOTES.md. They mixed all
-  three models, 1 to 200 hypotheses, outliers, refused values and about 110,000 requests to prune.
+  three models, 1 to 200 hypotheses, outliers, refused values and requests to prune.
   Every answer agreed. 18 runs were cut short at a near tie.
 - 20,000 runs at the ends of every range: no panic, no NaN, and the probabilities added up to 1.
 - 32,000 single steps without noise, with and without requests: none was announced twice.

@@ -69,3 +69,71 @@ Each of these follows the written rules, and could hurt a user.
 6. **A short gap or a high support is accepted, and can then announce nothing.** With `Outcomes()`, 100
    noes and 300 yeses give no change at a gap of 10, or at a gap of 100 with a support of 0.99.
    README.md warns of it, but `Detector.new` doesn't.
+
+## 2027-01-08, a second review, of a61df99
+
+**What I tried,** where the first review didn't look, through callers that aren't committed.
+- Three models of a user's own, which found the bug below. One with a Map for its summary matched
+  `Outcomes()` exactly in 500 runs, with requests to prune, and with copies of the detector fed apart.
+- Importing the package by `stet add`. README.md's two programs print what it says, and
+  `stet prove deps` and `stet release` pass there.
+- `log_likelihood` against closed forms worked to 60 digits, on 600 short streams, with noise from
+  1e-12 to 1e12 and typical counts up to 1e15. The worst error was 4e-8.
+- About 28,000 noiseless streams of one or two steps, including rare events, brief spells and
+  changes in variance. With no requests to prune, none had more announcements than steps.
+- Poor guesses at a model's settings, 1 to 2,000 hypotheses, and periods up to 1,001.
+- Changing one argument at a time. Only `max_hypotheses` more than doubled the time for a value.
+- README.md's table of false alarms, with new streams. It's roughly right. Over 8 million values each,
+  I got 3.1 for its 2.0 with `Outcomes(0.05, weight: 20.0)`, and 0.14 for its 0.5 with `Outcomes(0.01)`.
+
+The gap is 100 and the other settings are the defaults, unless a case says otherwise.
+
+### Bug: with a user's own model, `predict_if_unchanged` can be NaN, and then no outlier is set aside
+**Input.** The usual model of waiting times: exponential, with a gamma prior of shape 2 and rate 1. For
+a summary of `size` values that add up to `total`, let a = 2 + size and b = 1 + total.
+
+| Member | Gives |
+|-|-|
+| `log_likelihood` | `(a / b).ln() - (a + 1.0) * (value / b).log1p()` |
+| `predict` | A mean of `b / (a - 1.0)`, and a variance of `mean * mean * a / (a - 2.0)` |
+| `is_wild` | The same as for `Measurements` |
+
+Its variance is infinite before a regime's first value, and finite after it. `Model` and README.md ask
+only that log likelihoods be finite, and they are. With `SetAside {}`, give it the 40 values 0.5, 1.5,
+0.5, 1.5 and so on, then a glitch of 1,000, and then 40 more of 1.5, 0.5.
+
+**Right answer.** After 40 values, `predict_if_unchanged()` has a mean of 1.004 and a variance of 1.097.
+It supposes that the regime goes on, and that's the blend of the 40 hypotheses' predictions, which are
+all finite. So the 1,000 is an outlier, and nothing is announced. A shape of 2.000001 gives just that.
+
+**What it did.** The variance was NaN. With no warning, the 1,000 was taken in, there were no outliers,
+and it announced a change with start 41, confirmed at 45, with a support of 0.959. The three built-in
+models aren't affected.
+
+### For the owner to decide
+Each of these could hurt a user.
+
+1. **A brief regime can be announced after it's over, and its end never announced.** Give `Counts(5.0)`
+   300 fives, 7 tens and then 100,000 fives. It announces start 300 at 308, two values after the last
+   ten, and nothing more, though `most_likely()` goes back to start 0. So an alarm is never cleared.
+   With Poisson noise and a spell of 8, it announced 739 of 1,000 spells, 266 of them after they'd
+   ended, and never cleared 130. README.md says "A regime that ends before its change is confirmed
+   isn't announced", which is untrue here. I don't count it as a bug, since no detector can know at
+   once that a regime has ended.
+2. **With `Counts`, a huge change can go unannounced if the counts keep moving.** Give `Counts(100.0)`
+   300 counts of 100, and then 200, 300 and so on up to 3,100. Nothing is announced. Nor is anything
+   if they grow by 20% a value to 900,000, or go 300, 500, 300, 500 for 1,000 values.
+   `Measurements(100.0, 100.0, 10.0)` announces those last two by 307. README.md warns only that trends
+   and extra scatter can be reported as changes, and not that they can hide one.
+3. **Once the level is far from `typical`, plain changes are missed for a long time.** Give
+   `Measurements(20.0, 10.0, 1.0)` 300 readings of 19, 21, then 300 of 999, 1,001, and then 1,004, 1,006
+   from 600 on. That last step is confirmed at 2,243, with start 627, and after 300 of its values
+   `relevant_past()` is still 600. The same step from 20 to 25 takes 6 values. README.md says that
+   rough guesses will do, but not how rough.
+4. **With outliers set aside, a glitch in the very first value is announced.** With that model and
+   `SetAside {}`, a 0 and then calm announces start 1 at 5. The first value is never wild, as the rules
+   say, so a sensor that reads 0 as it powers on raises an alarm.
+5. **A user's own model panics if any one hypothesis finds a value impossible.** Take a model of a
+   switch that stays put within a regime, and give it a no and then a yes. The detector's
+   `log_likelihood` of the yes is a sound -5.3, but `observe` panics with "The value doesn't meet its
+   type's `where` clause". `Model` does ask for finite likelihoods, so models with hard limits are out.

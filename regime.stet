@@ -85,6 +85,15 @@ pub type Detector<M: Model> {
     @ledger.waiting.is_empty() and @ledger.outlier_count == 0
   }
 
+  // However the wild values are spaced, no stretch of the stream is thrown away. Beyond a first
+  // few, at most one of its values in 11 is an outlier.
+  claim if @set_aside is some(rule) {
+    every last in 0..@ledger.outliers.size, first in 0..=last {
+      length = @ledger.outliers[last].position - @ledger.outliers[first].position + 1
+      11 * (last - first + 1) <= length + 50 * rule.longest_burst
+    }
+  }
+
   // The caller is told positions, where the confirmer has indexes.
   claim is_placed(@last_change, @confirmer.announced.last(), @ledger.taken)
   claim if @last_change is some(last) {

@@ -13,7 +13,7 @@
 7. A value or a request that's refused changes nothing.
 8. Given enough hypotheses, pruning doesn't hide a change just because its evidence comes slowly. But a request to prune spares no bridge before its position.
 9. A stream whose values are all the same never has a change announced, whatever the settings.
-10. Every accepted value is just one of these: taken in, reported once as an outlier, or still waiting. No more than the longest burst ever wait.
+10. Every accepted value is just one of these: taken in, reported once as an outlier, or still waiting. No more than the longest burst ever wait. Wild values that keep coming are soon taken in: of any n values in a row, at most (n + 50 × `longest_burst`) / 11 are outliers.
 11. Apart from positions and lengths, the answers are exactly those of a plain detector given only the values taken in, and asked to prune the same starts.
 12. No change is lost by waiting.
 13. When I ask for pruning, each hypothesis that remains keeps its start, its summary and its evidence. Their probabilities keep their proportions, apart from rounding.
@@ -22,6 +22,7 @@
 ## Other rules
 - In the rules on evidence, pruning and confirmation, the values, lengths and distances count only values that were taken in.
 - A value is wild if its distance from the mean is more than the limit times the standard deviation, as floats round those two. A user's own model that says which are wild isn't asked about the first value, or with the setting off.
+- The allowance of outliers starts full, at 5 × `longest_burst`. A value that isn't wild first takes 1 from it for each outlier that it reveals, and then adds exactly a tenth, unless it's full. If a wild value and those that are waiting number more than the allowance, they're all taken in, and the allowance becomes 0. Nothing else changes it, so a burst that's within the allowance but longer than `longest_burst` costs nothing.
 - A change's `earliest_start` is one more than the last change's `supported_since`, even if the value there was an outlier.
 - `total_discarded` adds up a burst's losses one at a time, as a plain detector would. So it can differ by rounding from the sum of the updates' `discarded` and what `prune_before` reported.
 - A change has evidence while its best start has a ratio of at least 100, or another start does that's in its range, has a hypothesis, and is at most `confirmation_period` before the best. Of equally probable starts, the earliest is the best. Rounding decides a ratio of exactly 100.

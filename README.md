@@ -177,6 +177,10 @@ A wild value *waits*, and affects no probability or prediction yet.
   reports them. The new value is *taken in*.
 - If one more wild value would make more than `longest_burst` wait, they're all taken in, in order.
   That update reports any change that they confirm, and the sum of what pruning discarded.
+- They're also all taken in if there would be more of them than the *allowance* of outliers, which then
+  drops to 0. It starts full, at 5 × `longest_burst`. Each outlier uses up 1, and each value that
+  isn't wild gives back a tenth. So wild values that keep coming are taken in, even with ordinary
+  ones between them. By default, that's after 11 outliers if every other value is wild.
 - A refused value changes nothing, so it neither ends a burst nor lengthens it.
 
 **Positions and lengths** count every accepted value, including outliers and waiting ones. That goes
@@ -190,6 +194,13 @@ of the value that completed its period, even if that value waited and a later up
   glitch that comes just before a real change's first wild values, or among them, is taken in with them.
 - A real change that's near the limit has some values that are wild and some that aren't. So it can
   lose its first values as outliers, and be dated late.
+- The line between glitches and a change is one wild value in 11. If they're no more common than that,
+  they can be set aside for ever, even if they're real. Past it, the rarer they are, the longer it
+  takes. One in 6 is taken in within 60 × `longest_burst` values, and by default one in 10 loses 91
+  as outliers first. Such a change is dated after the values that it lost.
+- Glitches that come at random bunch up. At one in 20 they're still set aside, but at one in 10 many
+  are taken in, and announced as changes. Once the allowance is 0, it takes 10 ordinary values for
+  each one in the next burst before that can be set aside.
 
 ## What's proved
 These hold for all three models, on any stream. "Where the proofs stop", below, applies to them all.
@@ -200,8 +211,10 @@ These hold for all three models, on any stream. "Where the proofs stop", below, 
 - Every accepted value is just one of these: taken in, reported once as an outlier, or still waiting.
   No more than `longest_burst` ever wait. The first value is always taken in, and so is a yes or a
   no, and every value if outliers aren't set aside.
-- Wild values wait, become outliers or are taken in by the rules above. One that waits changes no
-  hypothesis, evidence or confirmation period. Which values are wild is only tested.
+- Wild values wait, become outliers or are taken in by the rules above, including the allowance. One
+  that waits changes no hypothesis, evidence or confirmation period. Which values are wild is only
+  tested.
+- Of any n values in a row, at most (n + 50 × `longest_burst`) / 11 become outliers.
 - An update reports the change that any value it took in confirmed, even a value that had waited.
 - A start is the position of a value that was taken in, and so are a change's `supported_since` and
   `confirmed_at`.
@@ -277,6 +290,7 @@ In the rest, summaries, pruning, evidence and confirmation count only the values
   values taken in, and asked to prune the same starts, apart from positions and lengths. That test
   also works out which values are wild.
 - That steady streams seldom raise an alarm, even with glitches if those are set aside.
+- That once frequent wild values are taken in, the prediction follows and a change is announced.
 - The predictions and `log_likelihood`, against Bayes' rule and each other.
 - That the running mean and squared deviations stay close to the exact ones.
 - That `change.start` is the earlier of two equal starts.

@@ -2,6 +2,7 @@
 
 pub module
 
+import ./inference/allowance { Allowance }
 import ./inference/beliefs { Beliefs, Capacity, ExpectedGap, most_probable }
 import ./inference/blend
 import ./inference/confirmation { Confirmer, Guess, MinSupport, Period }
@@ -39,7 +40,8 @@ pub data SetAside {
   // A value is wild if it's more than this many standard deviations from what's predicted.
   limit: F64 = 4.0,
 
-  // Up to this many wild values in a row are outliers. Any more are all taken in.
+  // Up to this many wild values in a row are outliers. Any more are all taken in, and so are wild
+  // values that keep coming.
   longest_burst: Int = 2,
 }
 
@@ -62,6 +64,7 @@ pub type Detector<M: Model> {
   confirmer: Confirmer,
   set_aside: SetAside?,
   ledger: Ledger<M.Value>,
+  allowance: Allowance,
 
   // The position where a change last began to hold. The confirmer only knows that value's index.
   holding_since: Size = 0,
@@ -92,6 +95,14 @@ pub type Detector<M: Model> {
       length = @ledger.outliers[last].position - @ledger.outliers[first].position + 1
       11 * (last - first + 1) <= length + 50 * rule.longest_burst
     }
+  }
+
+  // The allowance covers the values that wait, and is still short by what recent outliers used.
+  claim @allowance.full == 50 * (@set_aside?.longest_burst else 0)
+    and @allowance.covers(@ledger.waiting.size)
+  claim every first, outlier in @ledger.outliers {
+    length = @ledger.observed - @ledger.waiting.size - outlier.position
+    11 * (@ledger.outliers.size - first) <= length + @allowance.full - @allowance.left
   }
 
   // The caller is told positions, where the confirmer has indexes.
@@ -171,6 +182,7 @@ pub fn Detector.new(
       and result.confirmer.min_support == min_support
       and result.confirmer.period == confirmation_period
       and identical(result.set_aside, outliers)
+      and result.allowance.left == result.allowance.full
   }
 
   gap = ExpectedGap.of(expected_gap)
@@ -205,6 +217,7 @@ pub fn Detector.new(
     confirmer: Confirmer.new(support, period),
     set_aside: outliers,
     ledger: Ledger.new(),
+    allowance: Allowance.new(outliers?.longest_burst else 0),
   }
 }
 
@@ -215,7 +228,9 @@ pub fn Detector.observe(edit self, value: M.Value) -> ignorable Update<M.Value> 
   claim @has_settings_of(old self) and @beliefs.was_cut == old @beliefs.was_cut
 
   spec is_wild = old @set_aside is some(rule) and (old self).is_wild(value, rule.limit)
-  spec has_room = old @set_aside is some(rule) and old @waiting().size < rule.longest_burst
+  spec is_allowed = 10 * (old @waiting().size + 1) <= old @allowance.left
+  spec has_room =
+    is_allowed and old @set_aside is some(rule) and old @waiting().size < rule.longest_burst
   spec latest = Observation { position: old @observed(), value }
 
   // A value that isn't wild is taken in, and makes outliers of those that waited.
@@ -223,6 +238,8 @@ pub fn Detector.observe(edit self, value: M.Value) -> ignorable Update<M.Value> 
     @is_one_step_from(old self, latest, result)
       and identical(result.outliers, old @ledger.waiting)
       and @waiting().is_empty()
+      and @allowance.left
+        == min(old @allowance.left - 10 * result.outliers.size + 1, @allowance.full)
   }
 
   // A wild one waits if there's room, and that's all.
@@ -240,6 +257,7 @@ pub fn Detector.observe(edit self, value: M.Value) -> ignorable Update<M.Value> 
     identical(@ledger.taken, old @ledger.taken + old @ledger.waiting + [latest])
       and result.outliers.is_empty()
       and @waiting().is_empty()
+      and @allowance.left == if is_allowed { old @allowance.left } else { 0 }
   }
 
   // Whichever it is, the caller hears of each outlier and each change, once.
@@ -263,13 +281,21 @@ pub fn Detector.observe(edit self, value: M.Value) -> ignorable Update<M.Value> 
 
   if @set_aside is some(rule) and @is_wild(value, rule.limit) {
     @ledger.hold(value)
-    if @ledger.waiting.size <= rule.longest_burst { return Update {} }
+    if not @allowance.covers(@ledger.waiting.size) {
+      @allowance.exhaust()
+    } else if @ledger.waiting.size <= rule.longest_burst {
+      return Update {}
+    }
+
     burst = @ledger.release_waiting()
     return @take_in_burst(burst)
   }
 
   outliers = @ledger.reject_waiting()
-  Update { ..@take_in(value), outliers }
+  @allowance.spend(outliers.size)
+  update = @take_in(value)
+  @allowance.give_back_a_tenth()
+  Update { ..update, outliers }
 }
 
 spec fn Detector.has_settings_of(self, before: Detector<M>) -> Bool {

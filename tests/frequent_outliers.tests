@@ -49,8 +49,64 @@ test "bursts of any length stop being outliers if they keep coming" (
   wild: Burst,
   ordinary: Spacing,
 ) {
-  readings = recurring(min(wild, longest), ordinary, 600)
+  // The slowest of these is one wild value in 6, which README.md gives this long.
+  soon = 60 * longest
+  readings = recurring(min(wild, longest), ordinary, soon + 300)
   var detector = patient_sensor(longest)
-  feed(edit detector, calm + readings[..300])
-  expect feed(edit detector, readings[300..]).all(update => update.outliers.is_empty())
+  feed(edit detector, calm + readings[..soon])
+  late = feed(edit detector, readings[soon..]).flat_map(update => update.outliers)
+  expect late.all(outlier => outlier.value != 30.0)
+
+  // Once 30 is the level, the old readings are the glitches, if they're rare enough.
+  expect late.is_empty() or min(wild, longest) >= 10 * ordinary
+}
+
+test "ten outliers use up the allowance, and it takes ten ordinary values in a row to earn one" {
+  var detector = sensor()
+  feed(edit detector, calm + repeated([0.0, 0.0, 20.0], 5))
+  expect detector.outlier_count() == 10
+
+  // The half that's left is given up.
+  detector.observe(1e3)
+  expect detector.waiting().is_empty()
+
+  ordinary = each(9, 10)
+  feed(edit detector, List.filled(ordinary, 1e3) + [1e6])
+  expect detector.waiting().size == Int(ordinary == 10)
+}
+
+test "glitches are set aside for ever if there are ten ordinary values for each" (burst: Burst) {
+  var detector = patient_sensor(burst)
+  updates = feed(edit detector, calm + recurring(burst, 10 * burst, 8 * 11 * burst))
+  expect detector.outlier_count() == 8 * burst and changes(updates).is_empty()
+}
+
+test "the README's limit: one wild value in 10 is taken in at last, and one in 11 never is" {
+  ordinary = each(9, 10)
+  var detector = sensor(max_hypotheses: 20)
+  feed(edit detector, calm + recurring(1, ordinary, 2200))
+  expect detector.outlier_count() == if ordinary == 9 { 91 } else { 200 }
+}
+
+test "a lone burst of the longest is set aside, however long that is" {
+  model = Measurements(20.0, 10.0, 1.0)
+  longest_burst = each(19, Int.max_value() - 1)
+  var detector = Detector.new(
+    model,
+    1000.0,
+    confirmation_period: longest_burst + 1,
+    outliers: SetAside { longest_burst },
+  )
+  expect changes(feed(edit detector, calm + List.filled(19, 0.0) + calm)).is_empty()
+  expect detector.outlier_count() == 19
+}
+
+test "real changes don't use up the allowance" {
+  var detector = sensor()
+  for level in 0..10 {
+    feed(edit detector, calm[..12].map(reading => reading + 20.0 * F64(level % 2)))
+  }
+
+  feed(edit detector, [0.0, 0.0, 40.0])
+  expect detector.outlier_count() == 2
 }

@@ -1,10 +1,10 @@
-// Runs detectors on noisy readings, of which 1 in 100 drops to zero.
+// Runs detectors on noisy readings, of which some drop to zero.
 
 import random
 import regime { Change, Detector, Measurements, SetAside }
 
-fn glitchy(edit rng: random.Rng, level: F64, count: Size) -> List<F64> {
-  List.filled_by(count, _ => if rng.chance(0.01) { 0.0 } else { level + rng.normal() })
+fn glitchy(edit rng: random.Rng, level: F64, count: Size, chance: F64 = 0.01) -> List<F64> {
+  List.filled_by(count, _ => if rng.chance(chance) { 0.0 } else { level + rng.normal() })
 }
 
 fn announced(readings: [F64], outliers: SetAside?) -> List<Change> {
@@ -20,6 +20,16 @@ test "glitches in a steady stream are seldom announced" {
   }
 
   expect total <= 20
+}
+
+test "glitches as common as 1 in 20 are still set aside" {
+  set_time_limit(120s)
+  var rng = random.new(1), total = 0
+  for _ in 0..100 {
+    total += announced(glitchy(edit rng, 20.0, 2000, chance: 0.05), SetAside {}).size
+  }
+
+  expect total <= 60
 }
 
 test "with the setting off, about every glitch is announced" {

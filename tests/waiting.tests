@@ -1,5 +1,5 @@
 // Compares a detector that sets outliers aside with a plain one, which is given only the values
-// that should be taken in. Those are picked here, by the rules in README.md.
+// that should be taken in. Those are picked here, by the rules in README.md and NOTES.md.
 
 import random
 import regime {
@@ -28,6 +28,9 @@ type Reference<M: Model> {
   waiting: List<Observation<M.Value>> = [],
   outliers: List<Observation<M.Value>> = [],
   changes: List<Change> = [],
+
+  // How far the allowance is from full, in tenths.
+  used: Int = 0,
 }
 
 fn Reference.observe(
@@ -40,7 +43,13 @@ fn Reference.observe(
   if not is_wild { update.outliers = replace(edit @waiting, []) }
   @outliers += update.outliers
   @waiting.push(next)
-  if is_wild and @waiting.size <= longest_burst { return update }
+  if not is_wild {
+    @used = max(@used + 10 * update.outliers.size - 1, 0)
+  } else if F64(@waiting.size) > F64(5 * longest_burst) - F64(@used) / 10.0 {
+    @used = 10 * 5 * longest_burst
+  } else if @waiting.size <= longest_burst {
+    return update
+  }
 
   for each in replace(edit @waiting, []) {
     @positions.push(each.position)

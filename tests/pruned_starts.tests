@@ -1,0 +1,50 @@
+// Requests to prune can lose a change's true start, and spare an earlier one that's then announced.
+// The change still mustn't be announced again.
+
+import regime { Change, Detector, Measurements }
+import ./outliers { calm, sensor }
+
+// Keeps the latest `kept` values, up to and including position `last_request`.
+fn announced(
+  take detector: Detector<Measurements>,
+  readings: [F64],
+  kept: Int,
+  last_request: Int,
+) -> List<Change> {
+  var changes = List<Change>()
+  for at, reading in readings {
+    if detector.observe(reading).change is some(change) { changes.push(change) }
+    if kept - 1 <= at <= last_request { detector.prune_before(at + 1 - kept) }
+  }
+
+  changes
+}
+
+fn calm_but_for(odd: F64, odd_at: Int, length: Size) -> List<F64> {
+  List.filled_by(length, at => if at == odd_at { odd } else { calm[at % 2] })
+}
+
+fn stepped(readings: [F64], start: Size, step: F64) -> List<F64> {
+  readings[..start] + readings[start..].map(reading => reading + step)
+}
+
+fn timeline(changes: [Change]) -> List<(Int, Int)> {
+  changes.map(change => (change.start, change.confirmed_at))
+}
+
+test "a step is announced once at most, though only a few records are kept" {
+  readings = stepped(calm_but_for(each(25.0, 24.0), 399, 1500), 700, each(1.0, 1.5))
+  expect announced(sensor(none), readings, kept: each(10, 5), last_request: 899).size <= 1
+}
+
+test "with no requests, that step is dated well" {
+  readings = stepped(calm_but_for(25.0, 399, 1500), 700, 1.0)
+  expect timeline(announced(sensor(none), readings, kept: 10, last_request: -1)) == [(701, 727)]
+}
+
+test "a later change is still announced, on time" {
+  readings = stepped(stepped(calm_but_for(25.0, 399, 1500), 700, 1.0), 1200, 10.0)
+  changes = announced(sensor(none), readings, kept: 10, last_request: 899)
+  expect changes.count(change => change.confirmed_at < 1200) <= 1
+  expect timeline(changes.filter(change => change.confirmed_at >= 1200)) == [(1200, 1204)]
+}

@@ -277,6 +277,13 @@ pub fn Detector.observe(edit self, value: M.Value) -> ignorable Update<M.Value> 
   // Nothing is announced while the values are all the same, from the first or the last change on.
   claim if succeeds and result.change is not none { @varies_after(old @evidence.known_start) }
 
+  // Whatever requests have removed, one step from one value to another isn't announced twice.
+  claim if succeeds and result.change is not none and old @beliefs.was_cut {
+    old @last_change is none or any first in 1..@beliefs.taken {
+      varies_at<M>(@beliefs.history, first) and @varies_after(first)
+    }
+  }
+
   if not M.accepts(value) { fail InvalidValue { position: @observed() } }
 
   if @set_aside is some(rule) and @is_wild(value, rule.limit) {

@@ -1,6 +1,7 @@
 // Requests to prune can lose a change's true start, and spare an earlier one that's then announced.
 // The change still mustn't be announced again.
 
+import random
 import regime { Change, Detector, Measurements }
 import ./outliers { calm, sensor }
 
@@ -47,4 +48,23 @@ test "a later change is still announced, on time" {
   changes = announced(sensor(none), readings, kept: 10, last_request: 899)
   expect changes.count(change => change.confirmed_at < 1200) <= 1
   expect timeline(changes.filter(change => change.confirmed_at >= 1200)) == [(1200, 1204)]
+}
+
+fn one_of<T: Plain>(edit rng: random.Rng, choices: [T]) -> T { choices[rng.below(choices.size)] }
+
+// One odd reading makes an early start the most probable for a moment, so that a request spares it.
+test "no schedule of requests gets a step announced twice" {
+  var rng = random.new(each(0..10))
+  for _ in 0..30 {
+    odd_at = 50 + rng.below(100)
+    start = odd_at + 10 + rng.below(150)
+    odd = 23.5 + 2.0 * rng.float()
+    step = one_of(edit rng, [1.0, 1.5, 2.0, -1.5])
+    readings = stepped(calm_but_for(odd, odd_at, start + 400), start, step)
+
+    gap = one_of(edit rng, [100.0, 1000.0])
+    detector = Detector.new(Measurements(20.0, 10.0, 1.0), gap, one_of(edit rng, [4, 10, 30]))
+    changes = announced(detector, readings, 1 + rng.below(20), odd_at + rng.below(400))
+    expect changes.count(change => change.confirmed_at >= start) <= 1
+  }
 }

@@ -117,9 +117,8 @@ pub type Detector<M: Model> {
   // Evidence is credited to the right starts, and weighed against the regime that was last
   // announced.
   claim @evidence.is_for(@beliefs.hypotheses)
-  claim @evidence.known_start == (@confirmer.announced.last()?.start else 0)
-  claim @evidence.known_start <= @beliefs.taken
-    and identical(@evidence.values, @beliefs.history[@evidence.known_start..])
+  claim @evidence.known.start == (@confirmer.announced.last()?.start else 0)
+  claim @evidence.known.is_end_of(@beliefs.history)
   claim identical(@evidence.latest, @beliefs.history.last())
   claim @evidence.varied_at == 0 or varies_at<M>(@beliefs.history, @evidence.varied_at)
 
@@ -275,7 +274,7 @@ pub fn Detector.observe(edit self, value: M.Value) -> ignorable Update<M.Value> 
   }
 
   // Nothing is announced while the values are all the same, from the first or the last change on.
-  claim if succeeds and result.change is not none { @varies_after(old @evidence.known_start) }
+  claim if succeeds and result.change is not none { @varies_after(old @evidence.known.start) }
 
   // Whatever requests have removed, one step from one value to another isn't announced twice.
   claim if succeeds and result.change is not none and old @beliefs.was_cut {
@@ -370,7 +369,7 @@ fn Detector.take_in_burst(edit self, burst: [Observation<M.Value>]) -> Update<M.
   claim @beliefs.was_cut == old @beliefs.was_cut
   claim identical(@ledger.taken, old @ledger.taken + burst) and @ledger.waiting.is_empty()
   claim identical(@ledger.outliers, old @ledger.outliers) and result.outliers.is_empty()
-  claim if result.change is not none { @varies_after(old @evidence.known_start) }
+  claim if result.change is not none { @varies_after(old @evidence.known.start) }
 
   var update = Update<M.Value> {}
   for at, each in burst {
@@ -378,7 +377,7 @@ fn Detector.take_in_burst(edit self, burst: [Observation<M.Value>]) -> Update<M.
     invariant identical(@ledger.taken, old @ledger.taken + burst[..at])
       and @ledger.waiting.is_empty()
     invariant if update.change is not none {
-      @varies_after(old @evidence.known_start)
+      @varies_after(old @evidence.known.start)
         and (@confirmer.announced.last()?.confirmed_at else 0) >= old @beliefs.taken
     }
 
@@ -397,7 +396,7 @@ fn Detector.take_in(edit self, value: M.Value) -> Update<M.Value> {
   claim @beliefs.was_cut == old @beliefs.was_cut
   claim @is_one_step_from(old self, Observation { position: old @observed(), value }, result)
   claim identical(@ledger.outliers, old @ledger.outliers) and @ledger.waiting.is_empty()
-  claim if result.change is not none { @varies_after(old @evidence.known_start) }
+  claim if result.change is not none { @varies_after(old @evidence.known.start) }
   claim if result.change is not none and @confirmer.announced.last() is some(confirmed) {
     confirmed.confirmed_at == old @beliefs.taken
       and if (old @confirmer.announced).last() is some(last) {

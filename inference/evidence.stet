@@ -7,6 +7,7 @@
 // Starts and positions here count only the values that were taken in, as a hypothesis's index does.
 
 import ./beliefs { Beliefs, Hypothesis }
+import ./run { Run }
 import ../models/model { Model }
 
 // This is Jeffreys's mark for decisive evidence. At 20, steady rare events raise seven times as
@@ -19,8 +20,7 @@ pub data Tally { start: Size, log_ratio: F64 }
 
 pub type Evidence<M: Model> {
   // The regime that would be going on.
-  pub readonly known_start: Size = 0,
-  pub readonly unchanged: M.Summary,
+  pub readonly known: Run<M>,
 
   // The latest value, and the last position whose value differed from the one before, or 0.
   pub readonly latest: M.Value? = none,
@@ -28,31 +28,20 @@ pub type Evidence<M: Model> {
 
   // There's one for each hypothesis, in the same order.
   pub readonly tallies: List<Tally> = [],
-
-  // The values from `known_start` on. Only proofs see these.
-  pub readonly values: ProofOnly<List<M.Value>> = proof_only([]),
 }
-  // A user's model needn't say what summarizes no values.
-  claim if @values.is_empty() {
-    identical(@unchanged, M.empty_summary())
-  } else {
-    M.summarizes(@unchanged, @values)
-  }
 
-pub fn Evidence.new() -> Evidence<M> { Evidence { unchanged: M.empty_summary() } }
+pub fn Evidence.new() -> Evidence<M> { Evidence { known: Run.new(0) } }
 
 // Starts afresh, against the regime that has just been announced.
 pub fn Evidence.after_change(self, start: Size, beliefs: Beliefs<M>) -> Evidence<M> {
-  claim result.is_for(beliefs.hypotheses) and identical(result.values, beliefs.history[start..])
-  claim result.known_start == start
+  claim result.is_for(beliefs.hypotheses)
+  claim result.known.start == start and result.known.is_end_of(beliefs.history)
   claim identical(result.latest, @latest) and result.varied_at == @varied_at
 
   Evidence {
     ..self,
-    known_start: start,
-    unchanged: beliefs.announced(start).summary,
+    known: Run.announced(start, beliefs),
     tallies: beliefs.hypotheses.map(each => Tally { start: each.index, log_ratio: 0.0 }),
-    values: proof_only(beliefs.history[start..]),
   }
 }
 
@@ -67,12 +56,12 @@ pub fn Evidence.extended(
   kept: [Hypothesis<M.Summary>],
 ) -> Evidence<M> {
   claim if (old self).lacks_one_at_most(position, kept) { result.is_for(kept) }
-  claim identical(result.values, (old self).values + [value])
-  claim result.known_start == (old self).known_start and identical(result.latest, some(value))
+  claim identical(result.known.values, (old self).known.values + [value])
+  claim result.known.start == (old self).known.start and identical(result.latest, some(value))
   claim result.varied_at
     == if (old self).is_repeat(value) { (old self).varied_at } else { position }
 
-  if_unchanged = model.log_likelihood(@unchanged, value)
+  if_unchanged = model.log_likelihood(@known.summary, value)
   varied_at = if @is_repeat(value) { @varied_at } else { position }
   var tallies = take @tallies
   tallies.push(Tally { start: position, log_ratio: 0.0 })
@@ -84,14 +73,7 @@ pub fn Evidence.extended(
     _ = tallies.remove(pruned)
   }
 
-  Evidence {
-    known_start: @known_start,
-    unchanged: M.extended(@unchanged, value),
-    latest: value,
-    varied_at,
-    tallies,
-    values: proof_only((old self).values + [value]),
-  }
+  Evidence { known: @known.extended(value), latest: value, varied_at, tallies }
 }
 
 // Drops the tallies of the starts that were pruned on request. `kept` is what that left.
@@ -135,5 +117,5 @@ spec fn Evidence.lacks_one_at_most(self, position: Int, kept: [Hypothesis<M.Summ
 // Says whether the values clearly favor the start of the hypothesis at this position. Values that
 // are all the same can't, but rounding in huge log likelihoods can make a ratio say that they do.
 pub fn Evidence.favors(self, at: Size) -> Bool {
-  @varied_at > @known_start and @tallies[at].log_ratio >= log_of_enough
+  @varied_at > @known.start and @tallies[at].log_ratio >= log_of_enough
 }

@@ -133,6 +133,16 @@ current regime began among the archived records, that one start can still be lis
   restarts it. Each remaining start keeps its evidence, which is still weighed against the whole of the
   last announced regime, or the first. A pruned start's evidence no longer counts toward a change.
 
+**A change can be dated wrongly, but isn't announced again for that.** If its true start was pruned, an
+earlier one can be announced, even one from long before. The announced regime then mixes old values
+with new, and a later start would seem to be another change. So once any request has removed anything,
+the values must also be 100 times as likely with a new regime as with one that began at the last
+change's `supported_since`. That lasts for good, even if you stop asking.
+
+The limit is that the values before `supported_since` can no longer show a second change. One that
+began by then isn't announced. A slight one that comes soon after, such as the end of a brief spell,
+has few values to be compared with, and can be announced late or never. A blatant one is on time.
+
 ## Setting outliers aside
 A glitch looks just like the start of a real change. So a detector can be asked to wait and see.
 
@@ -234,7 +244,7 @@ In the rest, summaries, pruning, evidence and confirmation count only the values
   and adds that to `total_discarded`. If there are none, it reports 0 and changes no probability.
 - `prune_before` leaves alone the confirmation period, the last change, the number observed, the
   waiting values and the outliers. The next value can still drop a pending change, if its support or
-  evidence was pruned.
+  evidence was pruned, or it lacks the further evidence that's then needed.
 - `prune_before` refuses a position exactly when no value has it, and then nothing changes.
 - No hypothesis is more than twice as long as the next newer one, and the newest has one value. The
   oldest is an exception once `prune_before` has removed anything. This is proved for the first
@@ -248,7 +258,11 @@ In the rest, summaries, pruning, evidence and confirmation count only the values
 - Nothing is announced while the values since the last announced start are all the same, whatever the
   settings. Before the first announcement, that means all the values so far.
 - The summary of "no change", which evidence is weighed against, is of exactly the values since the last
-  announced start, or of all of them if there's none.
+  announced start, or of all of them if there's none. The second summary is of exactly those since
+  the last `supported_since`.
+- Once a request has removed something, nothing is announced while the values since the last change's
+  `supported_since` are all the same. A stream that steps from one constant value to another then
+  gets no second announcement, whatever was pruned.
 - A change's `support` is the probability of its range when it's confirmed, and no start in that
   range is then more probable than its `start`. Every start before the range is less probable.
 - Each change's range begins just after the previous one's ends. So no start counts toward two
@@ -266,10 +280,9 @@ In the rest, summaries, pruning, evidence and confirmation count only the values
   show that those are right, or that evidence means a ratio of 100.
 - They speak only of the starts that pruning has left. If the true start was pruned, a change can be
   missed, or announced with high support at a start that's far from it.
-- They don't show that one real change is announced only once, just that two announcements never
-  share a start. Noise soon after a real change can be announced as another, most often with a short
-  gap or a low `min_support`. Frequent calls of `prune_before` that keep few records can get a change
-  announced twice even without noise. REVIEWS.md has an example.
+- Where values vary within a regime, they don't show that one real change is announced only once, just
+  that two announcements never share a start. Noise soon after a real change can be announced as
+  another, most often with a short gap or a low `min_support`.
 - The second sentence about `relevant_past` supposes that no probability is negative, and that their
   total is positive and finite. That's only tested.
 - They're about calls that return, and don't rule out a panic.
@@ -298,7 +311,8 @@ In the rest, summaries, pruning, evidence and confirmation count only the values
 - That a change whose evidence comes slowly is noticed, and that a blatant one is announced if the
   period is as short as advised.
 - That one real change gives one announcement. That's statistical, and is tried on noisy streams of
-  up to a million values. Frequent calls of `prune_before` can break it, as said above.
+  up to a million values, and on slight steps under many schedules of `prune_before`.
+- That a later change is still announced after requests to prune.
 
 ## What's checked on every call
 - That each hypothesis's log probability stays finite, which is also tested at the ends of every range.

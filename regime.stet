@@ -9,6 +9,7 @@ import ./inference/confirmation { Confirmer, Guess, MinSupport, Period }
 import ./inference/evidence { Evidence }
 import ./inference/ledger { Ledger }
 import ./inference/mass { is_sound, mass_through, share_through }
+import ./inference/run { Run }
 import ./models/counts
 import ./models/measurements
 import ./models/model
@@ -68,6 +69,9 @@ pub type Detector<M: Model> {
 
   // The position where a change last began to hold. The confirmer only knows that value's index.
   holding_since: Size = 0,
+
+  // The values from there on.
+  held: Run<M>,
   pub readonly last_change: Change? = none,
 
   // The sum of every update's `discarded`, and of what `prune_before` has reported. On a long
@@ -111,16 +115,26 @@ pub type Detector<M: Model> {
     last.earliest_start <= last.start <= last.supported_since <= last.confirmed_at
   }
   claim if @confirmer.supported_since is some(since) {
-    @holding_since == @ledger.taken[since].position
+    @holding_since == @ledger.taken[since].position and @held.start == since
   }
+  claim @held.is_end_of(@beliefs.history)
 
   // Evidence is credited to the right starts, and weighed against the regime that was last
   // announced.
   claim @evidence.is_for(@beliefs.hypotheses)
   claim @evidence.known.start == (@confirmer.announced.last()?.start else 0)
-  claim @evidence.known.is_end_of(@beliefs.history)
+  claim @evidence.sure.start == (@confirmer.announced.last()?.supported_since else 0)
+  claim @evidence.known.is_end_of(@beliefs.history) and @evidence.sure.is_end_of(@beliefs.history)
   claim identical(@evidence.latest, @beliefs.history.last())
   claim @evidence.varied_at == 0 or varies_at<M>(@beliefs.history, @evidence.varied_at)
+
+  // The values had varied by the time that a change began to hold.
+  claim if @confirmer.supported_since is some(since) { varies_by<M>(@beliefs.history, since) }
+  claim @last_change is none or varies_by<M>(@beliefs.history, @evidence.sure.start)
+
+spec fn varies_by<M: Model>(values: [M.Value], index: Int) -> Bool {
+  any at in 1..=index { varies_at<M>(values, at) }
+}
 
 spec fn varies_at<M: Model>(values: [M.Value], at: Int) -> Bool {
   0 < at < values.size and not M.are_surely_equal(values[at - 1], values[at])
@@ -217,6 +231,7 @@ pub fn Detector.new(
     set_aside: outliers,
     ledger: Ledger.new(),
     allowance: Allowance.new(outliers?.longest_burst else 0),
+    held: Run.new(0),
   }
 }
 
@@ -275,6 +290,9 @@ pub fn Detector.observe(edit self, value: M.Value) -> ignorable Update<M.Value> 
 
   // Nothing is announced while the values are all the same, from the first or the last change on.
   claim if succeeds and result.change is not none { @varies_after(old @evidence.known.start) }
+
+  // Once a request has removed anything, that's from where the last change began to hold.
+  claim if succeeds and result.change is not none { @varies_after((old self).unchanged_since()) }
 
   // Whatever requests have removed, one step from one value to another isn't announced twice.
   claim if succeeds and result.change is not none and old @beliefs.was_cut {
@@ -338,7 +356,7 @@ spec fn Detector.is_one_step_from(
     and beliefs.drops_only_the_least_useful(unpruned, @hypotheses())
     and beliefs.reports_the_loss(unpruned, @hypotheses(), update.discarded)
     and identical(@total_discarded, before.total_discarded + update.discarded)
-    and identical(@confirmer.history, before.confirmer.history + [guesses(@hypotheses(), weighed)])
+    and identical(@confirmer.history, before.confirmer.history + [guesses(@beliefs, weighed)])
 }
 
 // This is all that the confirmer has announced since `before`. Its range opens just after the last.
@@ -350,6 +368,11 @@ spec fn Detector.announces(self, before: Detector<M>, change: Change?) -> Bool {
     and if change is some(next) {
       next.earliest_start == (before.last_change?.supported_since else 0) + 1
     }
+}
+
+// Returns the start of the shortest run that a change has to beat.
+spec fn Detector.unchanged_since(self) -> Int {
+  if @beliefs.was_cut { @evidence.sure.start } else { @evidence.known.start }
 }
 
 spec fn Detector.varies_after(self, index: Int) -> Bool {
@@ -369,7 +392,7 @@ fn Detector.take_in_burst(edit self, burst: [Observation<M.Value>]) -> Update<M.
   claim @beliefs.was_cut == old @beliefs.was_cut
   claim identical(@ledger.taken, old @ledger.taken + burst) and @ledger.waiting.is_empty()
   claim identical(@ledger.outliers, old @ledger.outliers) and result.outliers.is_empty()
-  claim if result.change is not none { @varies_after(old @evidence.known.start) }
+  claim if result.change is not none { @varies_after((old self).unchanged_since()) }
 
   var update = Update<M.Value> {}
   for at, each in burst {
@@ -377,7 +400,7 @@ fn Detector.take_in_burst(edit self, burst: [Observation<M.Value>]) -> Update<M.
     invariant identical(@ledger.taken, old @ledger.taken + burst[..at])
       and @ledger.waiting.is_empty()
     invariant if update.change is not none {
-      @varies_after(old @evidence.known.start)
+      @varies_after((old self).unchanged_since())
         and (@confirmer.announced.last()?.confirmed_at else 0) >= old @beliefs.taken
     }
 
@@ -396,7 +419,7 @@ fn Detector.take_in(edit self, value: M.Value) -> Update<M.Value> {
   claim @beliefs.was_cut == old @beliefs.was_cut
   claim @is_one_step_from(old self, Observation { position: old @observed(), value }, result)
   claim identical(@ledger.outliers, old @ledger.outliers) and @ledger.waiting.is_empty()
-  claim if result.change is not none { @varies_after(old @evidence.known.start) }
+  claim if result.change is not none { @varies_after((old self).unchanged_since()) }
   claim if result.change is not none and @confirmer.announced.last() is some(confirmed) {
     confirmed.confirmed_at == old @beliefs.taken
       and if (old @confirmer.announced).last() is some(last) {
@@ -413,10 +436,13 @@ fn Detector.take_in(edit self, value: M.Value) -> Update<M.Value> {
   @total_discarded += discarded
   @evidence = @evidence.extended(@beliefs.model, value, index, log_likelihoods, @beliefs.hypotheses)
 
-  by_index = @confirmer.observe(guesses(@beliefs.hypotheses, @evidence))
+  by_index = @confirmer.observe(guesses(@beliefs, @evidence))
   if (by_index?.supported_since else @confirmer.supported_since) == index {
     @holding_since = position
+    @held = Run.new(index)
   }
+
+  @held = @held.extended(value)
 
   confirmed = by_index else return Update { discarded }
   change = Change {
@@ -427,23 +453,26 @@ fn Detector.take_in(edit self, value: M.Value) -> Update<M.Value> {
     confirmed_at: position,
   }
 
+  // Without these steps, it takes a long search to prove that the last change is placed.
+  prove is_at(@ledger.taken, confirmed.earliest_start - 1, change.earliest_start - 1)
+  prove is_placed(change, confirmed, @ledger.taken)
   @last_change = change
-  @evidence = @evidence.after_change(confirmed.start, @beliefs)
+  @evidence = @evidence.after_change(confirmed.start, @held, @beliefs)
   Update { change, discarded }
 }
 
-fn guesses<M: Model>(hypotheses: [Hypothesis<M.Summary>], evidence: Evidence<M>) -> List<Guess> {
-  claim result.size == hypotheses.size
-  claim every at, each in hypotheses {
+fn guesses<M: Model>(beliefs: Beliefs<M>, evidence: Evidence<M>) -> List<Guess> {
+  claim result.size == beliefs.hypotheses.size
+  claim every at, each in beliefs.hypotheses {
     result[at].start == each.index
       and identical(result[at].probability, each.probability())
-      and result[at].has_evidence == evidence.favors(at)
+      and result[at].has_evidence == evidence.favors(at, beliefs.was_cut)
   }
 
-  List.filled_by(hypotheses.size, at => Guess {
-    start: hypotheses[at].index,
-    probability: hypotheses[at].probability(),
-    has_evidence: evidence.favors(at),
+  List.filled_by(beliefs.hypotheses.size, at => Guess {
+    start: beliefs.hypotheses[at].index,
+    probability: beliefs.hypotheses[at].probability(),
+    has_evidence: evidence.favors(at, beliefs.was_cut),
   })
 }
 
@@ -471,7 +500,10 @@ pub fn Detector.prune_before(edit self, position: Int) -> ignorable F64 fails In
     @hypotheses().size == old @hypotheses().size
   }
 
-  // It isn't an observation, and each remaining start keeps its evidence.
+  // Only a request that removes something makes a change need more evidence.
+  claim @beliefs.was_cut == (old @beliefs.was_cut or @hypotheses().size < old @hypotheses().size)
+
+  // It isn't an observation, and each remaining start keeps both kinds of evidence.
   claim @has_settings_of(old self) and @evidence.is_part_of(old @evidence)
   claim identical(@ledger, old @ledger) and identical(@confirmer, old @confirmer)
   claim identical(@last_change, old @last_change) and @holding_since == old @holding_since

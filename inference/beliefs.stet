@@ -46,7 +46,7 @@ pub type Beliefs<M: Model> {
   pub readonly history: ProofOnly<List<M.Value>> = proof_only([]),
 
   // Whether `prune_before` has ever removed a hypothesis.
-  pub readonly was_cut: ProofOnly<Bool> = proof_only(false),
+  pub readonly was_cut: Bool = false,
 }
   claim @history.size == @taken
   claim min(@taken, 1) <= @hypotheses.size <= min(@taken, @capacity)
@@ -118,6 +118,7 @@ pub fn Beliefs.prune_before(edit self, position: Size) -> F64 {
 
   claim is_cut_at(old @hypotheses, @hypotheses, position, result)
   claim if @hypotheses.size == old @hypotheses.size { identical(self, old self) and result == 0.0 }
+  claim @was_cut == (old @was_cut or @hypotheses.size < old @hypotheses.size)
 
   best = most_probable(@hypotheses)
   cut = @hypotheses.partition_point(each => each.start < position)
@@ -143,7 +144,7 @@ pub fn Beliefs.prune_before(edit self, position: Size) -> F64 {
     too_early(@hypotheses, position, @hypotheses[best].start).sum(each => each.probability()),
   )
   @hypotheses = kept
-  @was_cut = proof_only(true)
+  @was_cut = true
   dropped.sum(each => each.probability())
 }
 

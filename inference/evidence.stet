@@ -4,6 +4,11 @@
 // No change means that the regime that was last announced goes on, or else the first. It needs a
 // summary of its own, since its hypothesis grows improbable with age alone, and may be pruned.
 //
+// A request to prune can lose a change's true start, so that an earlier one is announced. That
+// regime mixes values from both sides of the change, and any later start would seem to beat it. So
+// once a request has removed anything, a start also has to beat just the values since that change
+// began to hold. A request can come at any time, so the evidence is always kept both ways.
+//
 // Starts and positions here count only the values that were taken in, as a hypothesis's index does.
 
 import ./beliefs { Beliefs, Hypothesis }
@@ -14,13 +19,16 @@ import ../models/model { Model }
 // many false alarms, and a real change is only confirmed a value or two sooner.
 const log_of_enough = (100.0).ln()
 
-// The ratio is how many times more likely a start has made its values than no change has. It only
-// counts those since the last announcement.
-pub data Tally { start: Size, log_ratio: F64 }
+// These are the logs of how many times more likely a start has made its values than each kind of no
+// change has. They only count the values since the last announcement.
+pub data Tally { start: Size, against_known: F64 = 0.0, against_sure: F64 = 0.0 }
 
 pub type Evidence<M: Model> {
-  // The regime that would be going on.
+  // The regime that would be going on, from its announced start.
   pub readonly known: Run<M>,
+
+  // The same from the last start in its change's range, by when it had surely begun.
+  pub readonly sure: Run<M>,
 
   // The latest value, and the last position whose value differed from the one before, or 0.
   pub readonly latest: M.Value? = none,
@@ -30,18 +38,25 @@ pub type Evidence<M: Model> {
   pub readonly tallies: List<Tally> = [],
 }
 
-pub fn Evidence.new() -> Evidence<M> { Evidence { known: Run.new(0) } }
+pub fn Evidence.new() -> Evidence<M> { Evidence { known: Run.new(0), sure: Run.new(0) } }
 
 // Starts afresh, against the regime that has just been announced.
-pub fn Evidence.after_change(self, start: Size, beliefs: Beliefs<M>) -> Evidence<M> {
+pub fn Evidence.after_change(
+  self,
+  start: Size,
+  take sure: Run<M>,
+  beliefs: Beliefs<M>,
+) -> Evidence<M> {
   claim result.is_for(beliefs.hypotheses)
   claim result.known.start == start and result.known.is_end_of(beliefs.history)
+  claim identical(result.sure, old sure)
   claim identical(result.latest, @latest) and result.varied_at == @varied_at
 
   Evidence {
     ..self,
     known: Run.announced(start, beliefs),
-    tallies: beliefs.hypotheses.map(each => Tally { start: each.index, log_ratio: 0.0 }),
+    sure,
+    tallies: beliefs.hypotheses.map(each => Tally { start: each.index }),
   }
 }
 
@@ -57,15 +72,21 @@ pub fn Evidence.extended(
 ) -> Evidence<M> {
   claim if (old self).lacks_one_at_most(position, kept) { result.is_for(kept) }
   claim identical(result.known.values, (old self).known.values + [value])
-  claim result.known.start == (old self).known.start and identical(result.latest, some(value))
+  claim identical(result.sure.values, (old self).sure.values + [value])
+  claim result.known.start == (old self).known.start and result.sure.start == (old self).sure.start
+  claim identical(result.latest, some(value))
   claim result.varied_at
     == if (old self).is_repeat(value) { (old self).varied_at } else { position }
 
-  if_unchanged = model.log_likelihood(@known.summary, value)
+  if_known = model.log_likelihood(@known.summary, value)
+  if_sure = model.log_likelihood(@sure.summary, value)
   varied_at = if @is_repeat(value) { @varied_at } else { position }
   var tallies = take @tallies
-  tallies.push(Tally { start: position, log_ratio: 0.0 })
-  for at, edit tally in tallies { tally.log_ratio += log_likelihoods[at] - if_unchanged }
+  tallies.push(Tally { start: position })
+  for at, edit tally in tallies {
+    tally.against_known += log_likelihoods[at] - if_known
+    tally.against_sure += log_likelihoods[at] - if_sure
+  }
 
   if tallies.size > kept.size {
     var pruned = 0
@@ -73,7 +94,13 @@ pub fn Evidence.extended(
     _ = tallies.remove(pruned)
   }
 
-  Evidence { known: @known.extended(value), latest: value, varied_at, tallies }
+  Evidence {
+    known: @known.extended(value),
+    sure: @sure.extended(value),
+    latest: value,
+    varied_at,
+    tallies,
+  }
 }
 
 // Drops the tallies of the starts that were pruned on request. `kept` is what that left.
@@ -116,6 +143,8 @@ spec fn Evidence.lacks_one_at_most(self, position: Int, kept: [Hypothesis<M.Summ
 
 // Says whether the values clearly favor the start of the hypothesis at this position. Values that
 // are all the same can't, but rounding in huge log likelihoods can make a ratio say that they do.
-pub fn Evidence.favors(self, at: Size) -> Bool {
-  @varied_at > @known.start and @tallies[at].log_ratio >= log_of_enough
+pub fn Evidence.favors(self, at: Size, was_cut: Bool) -> Bool {
+  beats_known = @varied_at > @known.start and @tallies[at].against_known >= log_of_enough
+  beats_sure = @varied_at > @sure.start and @tallies[at].against_sure >= log_of_enough
+  beats_known and (beats_sure or not was_cut)
 }

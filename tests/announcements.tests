@@ -14,15 +14,28 @@ fn chance_of(run: [Bool]) -> F64 {
 }
 
 // The evidence for a start, as NOTES.md gives it. It uses whole runs of values, and no summary.
-fn plain_evidence(values: [Bool], start: Int, last_change: Change?) -> F64 {
-  known = last_change?.start else 0
+// Once a request has removed anything, it's the lesser of two ratios.
+fn plain_evidence(values: [Bool], start: Int, last_change: Change?, was_cut: Bool) -> F64 {
+  ratio = plain_ratio(values, start, last_change?.start else 0, last_change)
+  if not was_cut { return ratio }
+  min(ratio, plain_ratio(values, start, last_change?.supported_since else 0, last_change))
+}
+
+fn plain_ratio(values: [Bool], start: Int, known: Int, last_change: Change?) -> F64 {
   first = max(start, (last_change?.confirmed_at else -1) + 1)
   if_changed = chance_of(values[start..]) / chance_of(values[start..first])
   if_changed / (chance_of(values[known..]) / chance_of(values[known..first]))
 }
 
 // Each row holds the probability of every start after one value, with 0 for those that were pruned.
-fn plain_changes(values: [Bool], rows: [List<F64>], min_support: F64, period: Int) -> List<Change> {
+// The first `uncut` values came before any request had removed a start.
+fn plain_changes(
+  values: [Bool],
+  rows: [List<F64>],
+  uncut: Int,
+  min_support: F64,
+  period: Int,
+) -> List<Change> {
   var changes = List<Change>(), earliest = 1, since = 1
   while since + period <= rows.size {
     end = since + period
@@ -30,7 +43,7 @@ fn plain_changes(values: [Bool], rows: [List<F64>], min_support: F64, period: In
       best = row[..since + 1].find_max_by(chance => chance) else panic("a row isn't empty")
       if row[earliest..since + 1].sum() < min_support or best < earliest { return true }
       for start in max(earliest, best - period)..=best {
-        evidence = plain_evidence(values[..row.size], start, changes.last())
+        evidence = plain_evidence(values[..row.size], start, changes.last(), row.size > uncut)
 
         // 22 yeses and 2 noes make exactly 100, which ln_gamma's rounding would put just under.
         if row[start] > 0.0 and evidence >= 100.0 - 1e-9 { return false }
@@ -70,7 +83,7 @@ fn expect_plain_changes(
   requests: Requests? = none,
 ) -> Int {
   var detector = Detector.new(Outcomes(), gap, capacity, min_support, period)
-  var rows = List<List<F64>>(), changes = List<Change>()
+  var rows = List<List<F64>>(), changes = List<Change>(), uncut = values.size
   for at, value in values {
     if detector.observe(value).change is some(change) {
       expect change.confirmed_at == at
@@ -80,10 +93,13 @@ fn expect_plain_changes(
     var row = List.filled(at + 1, 0.0)
     for each in detector.hypotheses() { row[each.start] = each.probability() }
     rows.push(row)
-    if due(requests, at + 1) is some(position) { detector.prune_before(position) }
+    position = due(requests, at + 1) else continue
+    count = detector.hypotheses().size
+    detector.prune_before(position)
+    if detector.hypotheses().size < count { uncut = min(uncut, at + 1) }
   }
 
-  expect changes == plain_changes(values, rows, min_support, period)
+  expect changes == plain_changes(values, rows, uncut, min_support, period)
   changes.size
 }
 
@@ -109,8 +125,8 @@ test "announcements agree with the plain version on streams that keep changing" 
   if gap == 50.0 { expect count >= 3 }
 }
 
-// The plain version isn't told of the requests, so its periods and its evidence owe nothing to
-// them.
+// The plain version is only told when a request first removed something, so its periods owe nothing
+// to them.
 test "announcements agree with the plain version when old starts are pruned on request" {
   var rng = random.new(each(0..3))
   values = List.filled_by(200, at => rng.chance(if at / 25 % 2 == 0 { 0.1 } else { 0.8 }))

@@ -53,6 +53,14 @@ test "a request neither advances a confirmation period nor restarts it" {
   expect changes(updates) is [Change { start: 40, supported_since: 40, confirmed_at: 44, .. }]
 }
 
+test "a pending change is announced on time, though a start after its own was pruned" {
+  var detector = after(calm + [29.0, 31.0, 29.0])
+  detector.prune_before(42)
+  expect starts(detector) == [40, 42]
+  updates = feed(edit detector, calm[1..23].map(reading => reading + 10.0))
+  expect changes(updates) is [Change { start: 40, confirmed_at: 44, .. }]
+}
+
 test "later values prune nothing until the set is full again" {
   var detector = after(calm + [29.0, 31.0, 29.0, 31.0, 29.0], max_hypotheses: 10)
   expect detector.prune_before(40).is_near(2.40e-5, 5e-8)

@@ -68,3 +68,28 @@ test "no schedule of requests gets a step announced twice" {
     expect changes.count(change => change.confirmed_at >= start) <= 1
   }
 }
+
+test "a change that follows right on the last is still announced" {
+  second = each(45, 46, 50)
+  readings = stepped(stepped(calm + calm, 40, 10.0), second, 10.0)
+  changes = announced(sensor(none), readings, kept: each(1, 3, 10), last_request: 80)
+  expect timeline(changes) == [(40, 44), (second, second + 4)]
+}
+
+test "a slight change is still dated well, if enough records are kept" {
+  var rng = random.new(1), found = 0
+  kept = each(90, 30)
+  for _ in 0..100 {
+    readings = stepped(List.filled_by(900, _ => 20.0 + rng.normal()), 600, 1.0)
+    changes = announced(sensor(none), readings, kept, last_request: 899)
+    found += Int(changes.any(change => (change.start - 600).abs() <= 40))
+  }
+
+  expect found >= 95
+}
+
+test "a step back to the old level is announced, though the step up was dated too early" {
+  readings = stepped(stepped(calm_but_for(25.0, 399, 1500), 700, 1.0), 1200, -1.0)
+  changes = announced(sensor(none), readings, kept: 10, last_request: 899)
+  expect changes is [up, down] and up.start == 400 and (down.start - 1200).abs() <= 5
+}

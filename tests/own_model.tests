@@ -1,0 +1,60 @@
+// A model of your own can predict an infinite variance while a regime has few values.
+
+import regime { Detector, Model, Prediction, SetAside }
+import ./frequent_outliers { repeated }
+import ./outliers { changes, feed, pairs }
+
+// Exponential waiting times, with a gamma prior of this shape and a rate of 1.
+data Waits { shape: F64 }
+data WaitSummary { size: Size, total: F64 }
+
+Waits is Model {
+  Value = F64
+  Summary = WaitSummary
+
+  fn accepts(value: F64) -> Bool { 0.0 <= value <= 1e50 }
+
+  fn is_wild(self, value: F64, expected: Prediction, limit: F64) -> Bool {
+    (value - expected.mean).abs() > limit * expected.standard_deviation()
+  }
+
+  spec fn summarizes(summary: WaitSummary, values: [F64]) -> Bool { summary.size == values.size }
+
+  fn empty_summary() -> WaitSummary { WaitSummary { size: 0, total: 0.0 } }
+
+  fn extended(summary: WaitSummary, value: F64) -> WaitSummary {
+    WaitSummary { size: summary.size + 1, total: summary.total + value }
+  }
+
+  fn log_likelihood(self, summary: WaitSummary, value: F64) -> F64 {
+    a = @shape + F64(summary.size)
+    b = 1.0 + summary.total
+    (a / b).ln() - (a + 1.0) * (value / b).log1p()
+  }
+
+  fn predict(self, summary: WaitSummary) -> Prediction {
+    a = @shape + F64(summary.size)
+    mean = (1.0 + summary.total) / max(a - 1.0, 0.0)
+    Prediction { mean, variance: mean * mean * a / max(a - 2.0, 0.0) }
+  }
+}
+
+fn after_forty_waits() -> Detector<Waits> {
+  var detector = Detector.new(Waits { shape: 2.0 }, 100.0, outliers: SetAside {})
+  feed(edit detector, repeated([0.5, 1.5], 20))
+  detector
+}
+
+test "only the prediction that allows for a change has a new regime's infinite variance" {
+  detector = after_forty_waits()
+  next = try detector.predict_if_unchanged()
+  expect next.mean.is_near(1.004, 5e-4) and next.variance.is_near(1.097, 5e-4)
+  expect detector.predict().variance == F64.infinity()
+}
+
+test "a glitch in waiting times is set aside" {
+  var detector = after_forty_waits()
+  updates = feed(edit detector, [1000.0] + repeated([1.5, 0.5], 20))
+  expect pairs(updates[1].outliers) == [(40, 1000.0)] and detector.outlier_count() == 1
+  expect changes(updates).is_empty()
+}

@@ -58,3 +58,63 @@ test "a glitch in waiting times is set aside" {
   expect pairs(updates[1].outliers) == [(40, 1000.0)] and detector.outlier_count() == 1
   expect changes(updates).is_empty()
 }
+
+// Waiting times, but with any prediction at all for a regime that has no values.
+data OddStart { first: Prediction }
+
+const usual = Waits { shape: 2.0 }
+
+OddStart is Model {
+  Value = F64
+  Summary = WaitSummary
+
+  fn accepts(value: F64) -> Bool { Waits.accepts(value) }
+
+  spec fn summarizes(summary: WaitSummary, values: [F64]) -> Bool { summary.size == values.size }
+
+  fn empty_summary() -> WaitSummary { Waits.empty_summary() }
+
+  fn extended(summary: WaitSummary, value: F64) -> WaitSummary { Waits.extended(summary, value) }
+
+  fn log_likelihood(self, summary: WaitSummary, value: F64) -> F64 {
+    usual.log_likelihood(summary, value)
+  }
+
+  fn predict(self, summary: WaitSummary) -> Prediction {
+    if summary.size == 0 { @first } else { usual.predict(summary) }
+  }
+}
+
+test "if the regime goes on, the prediction is the blend of just the hypotheses'" (
+  waits: List<u8>,
+  mean: F64,
+) {
+  first = Prediction {
+    mean: each(mean, F64.infinity(), F64.nan()),
+    variance: each(1.0, F64.infinity(), F64.nan()),
+  }
+
+  var detector = Detector.new(OddStart { first }, 10.0, 6)
+  feed(edit detector, [1.0] + waits.map(wait => F64(wait)))
+  var first_moment = 0.0, second_moment = 0.0
+  for each in detector.hypotheses() {
+    part = usual.predict(each.summary)
+    first_moment += each.probability() * part.mean
+    second_moment += each.probability() * (part.variance + part.mean.powi(2))
+  }
+
+  next = try detector.predict_if_unchanged()
+  expect (next.mean / first_moment).is_near(1.0, 1e-12)
+  expect ((next.variance + next.mean.powi(2)) / second_moment).is_near(1.0, 1e-12)
+}
+
+// At a shape of 1 or less, even the mean can be infinite. At the largest gap, weights round to 0.
+test "a model that predicts no NaN never gets one" (waits: List<u8>) {
+  var detector = Detector.new(Waits { shape: each(0.5, 1.0, 2.0) }, each(10.0, F64.max_value()), 6)
+  for wait in waits {
+    detector.observe(F64(wait).powi(20))
+    for next in [detector.predict(), try detector.predict_if_unchanged()] {
+      expect not next.mean.is_nan() and not next.variance.is_nan()
+    }
+  }
+}

@@ -18,11 +18,13 @@ None.
 12. No change is lost by waiting.
 13. When I ask for pruning, each hypothesis that remains keeps its start, its summary and its ratios. Their probabilities keep their proportions, apart from rounding.
 14. A request to prune isn't an observation. It announces nothing, and neither advances a confirmation period nor restarts it.
+15. The prediction that supposes no change blends only the hypotheses' predictions.
 
 ## Other rules
 - In the rules on evidence, pruning and confirmation, the values, lengths and distances count only values that were taken in.
 - A value is wild if its distance from the mean is more than the limit times the standard deviation, as floats round those two. A user's own model that says which are wild isn't asked about the first value, or with the setting off.
 - The allowance of outliers starts full, at 5 × `longest_burst`. A value that isn't wild first takes 1 from it for each outlier that it reveals, and then adds exactly a tenth, unless it's full. If a wild value and those that are waiting number more than the allowance, they're all taken in, and the allowance becomes 0. Nothing else changes it, so a burst that's within the allowance but longer than `longest_burst` costs nothing.
+- A hypothesis whose weight rounds to 0 is left out of a prediction. Any other's infinite mean or variance makes the blend's infinite, and a blend with an infinite mean has an infinite variance.
 - A change's `earliest_start` is one more than the last change's `supported_since`, even if the value there was an outlier.
 - `total_discarded` adds up a burst's losses one at a time, as a plain detector would. So it can differ by rounding from the sum of the updates' `discarded` and what `prune_before` reported.
 - A change has evidence while its best start has a ratio of at least 100, or another start does that's in its range, has a hypothesis, and is at most `confirmation_period` before the best. Of equally probable starts, the earliest is the best. Rounding decides a ratio of exactly 100.

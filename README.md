@@ -63,7 +63,7 @@ measurements. For wild values, see "Setting outliers aside".
 | `chance_lasted(length)` | The probability that the regime has lasted at least that long |
 | `relevant_past(confidence = 0.9)` | How many of the latest values are in the regime, with that confidence |
 | `predict()` | The next value's `mean`, `variance` and `standard_deviation()`, allowing for a change. For outcomes, the mean is the chance of a yes |
-| `predict_if_unchanged()` | The same if the regime goes on, so its mean is the current level |
+| `predict_if_unchanged()` | The same if the regime goes on, so its mean is the current level. It blends only the hypotheses' predictions |
 | `log_likelihood(value)` | The log of that next value's probability or density. A low one is a surprise |
 | `last_change`, `total_discarded`, `observed()` | The latest announcement, the sum of what was discarded, and the number of values |
 | `waiting()`, `outlier_count()` | The wild values that are waiting, each with its `position` and `value`, and how many outliers there have been in all |
@@ -180,7 +180,9 @@ the last 6 readings describe the present
 
 For counts, a standard deviation under 1 is taken as 1, so that rare events aren't thrown away. The
 first value is never wild, and nor is a yes or a no. A model of your own has no wild values, unless
-you give it the optional member `is_wild`. With the setting on, a value takes about a quarter longer.
+you give it the optional member `is_wild`. Its variance may be infinite before a regime's first value.
+But if it's still infinite after one, so is the blend's, and no value is that far from the mean. With
+the setting on, a value takes about a quarter longer.
 
 A wild value *waits*, and affects no probability or prediction yet.
 - If a value that isn't wild comes next, the waiting ones are *outliers*, for good, and that update
@@ -304,7 +306,8 @@ In the rest, summaries, pruning, evidence and confirmation count only the values
   also works out which values are wild.
 - That steady streams seldom raise an alarm, even with glitches if those are set aside.
 - That once frequent wild values are taken in, the prediction follows and a change is announced.
-- The predictions and `log_likelihood`, against Bayes' rule and each other.
+- The predictions and `log_likelihood`, against Bayes' rule and each other. That
+  `predict_if_unchanged` owes nothing to a new regime is tried with a model of a user's own.
 - That the running mean and squared deviations stay close to the exact ones.
 - That `change.start` is the earlier of two equal starts.
 - The defaults, and the examples above.

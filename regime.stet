@@ -641,13 +641,13 @@ pub fn Detector.relevant_past(self, confidence: F64 = 0.9) -> Size {
 }
 
 // Predicts the next value, by blending every hypothesis with the chance that a new regime begins.
-pub fn Detector.predict(self) -> Prediction { blend.predict(@beliefs, @beliefs.hazard()) }
+pub fn Detector.predict(self) -> Prediction { blend.predict(@beliefs) }
 
 // Predicts the next value supposing that the current regime goes on, so its mean is the best
 // estimate of the current level. Returns none before the first value.
 pub fn Detector.predict_if_unchanged(self) -> Prediction? {
   if @observed() == 0 { return none }
-  blend.predict(@beliefs, 0.0)
+  blend.predict_if_unchanged(@beliefs)
 }
 
 // Returns the natural logarithm of the probability that the next value is this one, or for a

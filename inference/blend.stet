@@ -5,18 +5,33 @@ import ../models/model { Model, Prediction }
 
 type Part { weight: F64, prediction: Prediction }
 
-// `hazard` is the chance that the next value begins a regime.
-pub fn predict<M: Model>(beliefs: Beliefs<M>, hazard: F64) -> Prediction {
-  var parts = beliefs.hypotheses.map(each => Part {
-    weight: (1.0 - hazard) * each.probability(),
+pub fn predict<M: Model>(beliefs: Beliefs<M>) -> Prediction {
+  hazard = beliefs.hazard()
+  var parts = ongoing(beliefs, 1.0 - hazard)
+  parts.push(Part { weight: hazard, prediction: beliefs.model.predict(M.empty_summary()) })
+  blended(parts)
+}
+
+pub fn predict_if_unchanged<M: Model>(beliefs: Beliefs<M>) -> Prediction {
+  blended(ongoing(beliefs, 1.0))
+}
+
+// Returns a part for each hypothesis. `survival` is the chance that the regime goes on.
+fn ongoing<M: Model>(beliefs: Beliefs<M>, survival: F64) -> List<Part> {
+  beliefs.hypotheses.map(each => Part {
+    weight: survival * each.probability(),
     prediction: beliefs.model.predict(each.summary),
   })
+}
 
-  parts.push(Part { weight: hazard, prediction: beliefs.model.predict(M.empty_summary()) })
+fn blended(take parts: List<Part>) -> Prediction {
+  // A weight can round to 0, and a user's model can predict infinity. Their product would be NaN.
+  parts.retain(part => part.weight > 0.0)
 
   // The weights add up to 1 only within rounding, which could take a chance of a yes past 1.
   total = parts.sum(part => part.weight)
   mean = parts.sum(part => part.weight * part.prediction.mean) / total
+  if mean.abs() == F64.infinity() { return Prediction { mean, variance: F64.infinity() } }
 
   // The blend is uncertain both within each part and about which part is right.
   squares = parts.sum(part => {

@@ -31,7 +31,7 @@ pub trait Model: Owned + Copy {
   // It has to be finite.
   log_likelihood(self, summary: Self.Summary, value: Self.Value) -> F64
 
-  // Predicts the regime's next value.
+  // Predicts the regime's next value. The mean or the variance may be infinite.
   predict(self, summary: Self.Summary) -> Prediction
 }
 

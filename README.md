@@ -43,8 +43,14 @@ as they're in your data's units.
 | `Outcomes(typical = 0.5, weight = 2)` | Bool | A fixed chance of a yes | The chance is about `typical`, a guess that's worth `weight` observations |
 
 Values in a regime are taken to be independent. So a trend, a daily cycle or one wild outlier can be
-reported as a change. So can counts that scatter more than Poisson's do, which are better given as
-measurements. For wild values, see "Setting outliers aside".
+reported as a change. So can counts that scatter more than Poisson's do. For wild values, see
+"Setting outliers aside".
+
+**A trend or extra scatter can also hide a change, however large.** If each value looks like another
+new regime, none holds for a confirmation period, and nothing is announced. `Counts(100.0)` raises no
+alarm when counts of 100 go to 300, 500, 300, 500 and so on. `relevant_past()` still falls, there to
+1, so watch that too. It helps to give such counts as measurements, which learn their scatter:
+`Measurements(100.0, 100.0, 10.0)` announces that surge on its sixth value.
 
 ## The detector
 | Setting of `Detector.new` | Default | Meaning |

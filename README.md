@@ -79,8 +79,21 @@ A bad setting fails with `InvalidSetting`, and a bad value, such as a NaN, with 
 **Changes.** A change's support is the probability of a range of starts, since neighboring ones
 share it. The range runs from just after the previous change's to the observation where it began
 to hold, and `change.start` is the best start in it. A change *holds* while it has `min_support`, its
-best start is more probable than every start before its range, and it has evidence. A regime that
-ends before its change is confirmed isn't announced.
+best start is more probable than every start before its range, and it has evidence.
+
+**A brief regime can be announced after it's over, and its end may never be.** No detector can know at
+once that a regime has ended, so a change can go on holding for a few values more. Its end needs
+support and evidence of its own, and an announcement is never withdrawn. With `Counts(5.0)` and a gap
+of 100, seven tens among fives are announced two values after the last ten, and nothing follows.
+
+So don't wait for an announcement to clear an alarm. Compare `most_likely()`'s start with `last_change`:
+- If it's before the change's `start`, the change is no longer believed as it was announced. A few
+  values before is only a better date. Before `earliest_start`, the detector believes that the older
+  regime never ended. In that example it's back at 0 within 14 values of the last ten.
+- If it's after the change's `supported_since`, the detector believes that a newer regime has begun.
+
+A start that was pruned can't come back, so after `prune_before` the most likely one may stay where it
+is. The mean of `predict_if_unchanged()` still returns to the old level, though more slowly.
 
 **Evidence.** Probability can come from `expected_gap` alone, so the values have to show a change too.
 They must be at least 100 times as likely with a new regime as they are if the last announced one

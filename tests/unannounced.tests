@@ -1,6 +1,6 @@
 // README.md warns that these go unannounced, and says how to see them.
 
-import regime { Counts, Detector, Measurements }
+import regime { Change, Counts, Detector, Measurements }
 import ./frequent_outliers { repeated }
 import ./outliers { changes, feed }
 
@@ -12,4 +12,28 @@ test "counts that surge and keep moving are only announced as measurements" {
   var as_measurements = Detector.new(Measurements(100.0, 100.0, 10.0), 100.0)
   updates = feed(edit as_measurements, counts.map(count => F64(count)))
   expect changes(updates).map(change => (change.start, change.confirmed_at)) == [(300, 305)]
+}
+
+const brief_spell = List.filled(300, 5) + List.filled(7, 10) + List.filled(1000, 5)
+
+test "a brief regime is announced after it's over, and only the most likely start shows its end" {
+  var detector = Detector.new(Counts(5.0), 100.0)
+  early = feed(edit detector, brief_spell[..=320])
+  expect changes(early) is [Change { start: 300, earliest_start: 1, confirmed_at: 308, .. }]
+  expect detector.most_likely()?.start == 0
+
+  expect changes(feed(edit detector, brief_spell[321..])).is_empty()
+  expect detector.most_likely()?.start == 0 and detector.last_change?.start == 300
+}
+
+test "if the old start was pruned, the predicted level still shows that a brief regime is over" {
+  var detector = Detector.new(Counts(5.0), 100.0)
+  (kept, start) = each((100, 307), (5, 300))
+  for at, count in brief_spell {
+    detector.observe(count)
+    if at > kept { detector.prune_before(at - kept) }
+  }
+
+  expect detector.last_change?.start == 300 and detector.most_likely()?.start == start
+  expect detector.predict_if_unchanged() is some(next) and next.mean.is_near(5.0, 0.05)
 }

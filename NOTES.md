@@ -1,7 +1,7 @@
 # Notes
 
 ## Open questions about the spec
-None.
+- **With outliers set aside, may a change be announced in two stages?** After calm, 18, 25, 18, 25 and so on announces start 40 for the 18s, while the 25s are outliers, and then start 63 once the allowance has run out. A user may see that as one change announced twice, against rule 6. But the values taken in do change twice, so rule 11 calls for both, and any rule that sets some wild values aside before it takes them in has such a case. So both are announced.
 
 ## Rules that must always hold
 1. Each hypothesis summarizes exactly the values taken in since its own start.

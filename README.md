@@ -229,6 +229,9 @@ of the value that completed its period, even if that value waited and a later up
   they can be set aside for ever, even if they're real. Past it, the rarer they are, the longer it
   takes. One in 6 is taken in within 60 × `longest_burst` values, and by default one in 10 loses 91
   as outliers first. Such a change is dated after the values that it lost.
+- If the values between the wild ones have moved too, a change can be announced in two stages. When
+  20 ± 1 goes to 18, 25, 18, 25, the 18s are announced while the 25s are still outliers, and the 25s
+  are announced once they're taken in.
 - Glitches that come at random bunch up. At one in 20 they're still set aside, but at one in 10 many
   are taken in, and announced as changes. Once the allowance is 0, it takes 10 ordinary values for
   each one in the next burst before that can be set aside.

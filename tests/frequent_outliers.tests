@@ -110,3 +110,9 @@ test "real changes don't use up the allowance" {
   feed(edit detector, [0.0, 0.0, 40.0])
   expect detector.outlier_count() == 2
 }
+
+test "the README's limit: a change whose values are partly ordinary can come in two stages" {
+  var detector = sensor()
+  updates = feed(edit detector, calm + repeated([18.0, 25.0], 200))
+  expect changes(updates).map(change => change.start) == [40, 63] and detector.outlier_count() == 11
+}

@@ -2,7 +2,7 @@
 
 import regime { Change, Counts, Detector, InvalidSetting, Measurements, Model, Outcomes, SetAside }
 import ./blind { Blind }
-import ./outliers { calm, changes, feed, pairs, sensor }
+import ./outliers { around, calm, changes, feed, pairs, positions, sensor }
 
 const first_example = [20.1, 19.4, 20.6, 20.2, 19.8, 20.3, 26.2, 25.7, 26.5, 25.9, 26.1, 26.4]
 
@@ -127,4 +127,42 @@ test "a change lapses if its only evidence was a pruned start's" {
   position = each(120, 121)
   detector.prune_before(position)
   expect changes(feed(edit detector, calm[3..10])).size == Int(position == 120)
+}
+
+test "a change's positions count the outliers, before a request and after it" {
+  var detector = sensor()
+  level = around(20.0, 20)
+  early = feed(edit detector, level + [0.0] + level + around(30.0, 4) + [0.0] + around(30.0, 16))
+  expect detector.prune_before(45).is_near(0.00157, 5e-6)
+
+  updates = early + feed(edit detector, [90.0] + around(30.0, 4) + around(40.0, 10))
+  expect pairs(updates.flat_map(update => update.outliers)) == [(20, 0.0), (45, 0.0), (62, 90.0)]
+  expect positions(changes(updates)) == [(41, 1, 41, 46), (67, 42, 67, 71)]
+  expect detector.relevant_past() == 10
+}
+
+test "a change needs the second ratio only once a request has removed something" {
+  readings = calm + around(24.0, 8) + around(26.0, 80)
+  var unasked = sensor(none)
+  expect positions(changes(feed(edit unasked, readings))) == [(40, 1, 41, 45), (47, 42, 75, 79)]
+
+  var intact = after(readings[..10])
+  expect intact.prune_before(1) == 0.0 and intact.hypotheses().size == 10
+  expect positions(changes(feed(edit intact, readings[10..])))
+    == [(40, 1, 41, 45), (47, 42, 75, 79)]
+
+  var pruned = after(readings[..10])
+  expect pruned.prune_before(2).is_near(0.00254, 5e-6)
+  expect positions(changes(feed(edit pruned, readings[10..])))
+    == [(40, 1, 41, 45), (47, 42, 85, 89)]
+}
+
+test "a request just after an odd reading shortens the relevant past" {
+  readings = around(20.0, 200) + [25.0] + calm
+  (asked_after, start, length) = each((201, 201, 40), (241, 0, 241))
+  var detector = after(readings[..asked_after])
+  detector.prune_before(100)
+  feed(edit detector, readings[asked_after..])
+  expect detector.most_likely()?.start == start and detector.relevant_past() == length
+  expect detector.last_change is none
 }

@@ -1,6 +1,6 @@
 // Wild values that keep coming are a change, even with ordinary values between them.
 
-import regime { Detector, Measurements, SetAside }
+import regime { Counts, Detector, Measurements, SetAside }
 import ./outliers { calm, changes, feed, sensor }
 
 pub fn repeated<Value: Plain>(values: [Value], times: Size) -> List<Value> {
@@ -115,4 +115,13 @@ test "the README's limit: a change whose values are partly ordinary can come in 
   var detector = sensor()
   updates = feed(edit detector, calm + repeated([18.0, 25.0], 200))
   expect changes(updates).map(change => change.start) == [40, 63] and detector.outlier_count() == 11
+}
+
+test "a wild count is taken in at once when the allowance has run out" {
+  var detector = Detector.new(Counts(5.0), 100.0, outliers: SetAside {})
+  updates = feed(edit detector, List.filled(40, 5) + repeated([5, 30], 12))
+  outliers = updates.flat_map(update => update.outliers)
+  expect outliers.map(each => each.position) == List.filled_by(11, at => 41 + 2 * at)
+  expect detector.waiting().is_empty() and detector.most_likely()?.start == 63
+  expect changes(updates).is_empty()
 }

@@ -6,7 +6,12 @@ import regime {
 }
 import ./blind { Blind }
 
-pub const calm = List.filled_by(40, at => if at % 2 == 0 { 19.0 } else { 21.0 })
+// Returns readings that are 1 below the level and 1 above it, by turns.
+pub fn around(level: F64, count: Size) -> List<F64> {
+  List.filled_by(count, at => if at % 2 == 0 { level - 1.0 } else { level + 1.0 })
+}
+
+pub const calm = around(20.0, 40)
 
 pub fn sensor(
   outliers: SetAside? = SetAside {},
@@ -24,6 +29,11 @@ pub fn feed<M: Model>(
 
 pub fn changes<Value: Plain>(updates: [Update<Value>]) -> List<Change> {
   updates.filter_map(update => update.change)
+}
+
+// Returns each change's `start`, `earliest_start`, `supported_since` and `confirmed_at`.
+pub fn positions(announced: [Change]) -> List<(Int, Int, Int, Int)> {
+  announced.map(each => (each.start, each.earliest_start, each.supported_since, each.confirmed_at))
 }
 
 pub fn pairs<Value: Plain>(observations: [Observation<Value>]) -> List<(Int, Value)> {
@@ -185,4 +195,22 @@ test "the longest burst has to be at least 1, and less than the confirmation per
 
 test "the defaults are a limit of 4 and a longest burst of 2" {
   expect SetAside {} == SetAside { limit: 4.0, longest_burst: 2 }
+}
+
+test "a copy of a detector decides for itself what becomes of the waiting values" {
+  var original = sensor()
+  feed(edit original, calm + [29.0, 31.0])
+  var copied = copy original
+  expect pairs(original.observe(19.0).outliers) == [(40, 29.0), (41, 31.0)]
+  expect original.last_change is none
+
+  updates = feed(edit copied, [29.0, 31.0, 29.0])
+  expect changes(updates) is [Change { start: 40, confirmed_at: 44, .. }]
+  expect copied.outlier_count() == 0
+}
+
+test "a glitch in the first value is announced, even with outliers set aside" {
+  var detector = sensor()
+  expect positions(changes(feed(edit detector, [0.0] + calm))) == [(1, 1, 1, 5)]
+  expect detector.outlier_count() == 0
 }

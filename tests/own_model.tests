@@ -1,6 +1,8 @@
 // A model of your own can predict an infinite variance while a regime has few values.
 
 import regime { Detector, Model, Prediction, SetAside }
+import sim
+import tasks
 import ./frequent_outliers { repeated }
 import ./outliers { changes, feed, pairs }
 
@@ -117,4 +119,41 @@ test "a model that predicts no NaN never gets one" (waits: List<u8>) {
       expect not next.mean.is_nan() and not next.variance.is_nan()
     }
   }
+}
+
+// A switch that stays put within a regime. Its summary is the regime's latest value.
+data Switch {}
+
+Switch is Model {
+  Value = Bool
+  Summary = Bool?
+
+  fn accepts(_value: Bool) -> Bool { true }
+
+  spec fn summarizes(summary: Bool?, values: [Bool]) -> Bool { summary == values.last() }
+
+  fn empty_summary() -> Bool? { none }
+
+  fn extended(_summary: Bool?, value: Bool) -> Bool? { value }
+
+  fn log_likelihood(self, summary: Bool?, value: Bool) -> F64 {
+    yes = @predict(summary).mean
+    (if value { yes } else { 1.0 - yes }).ln()
+  }
+
+  fn predict(self, summary: Bool?) -> Prediction {
+    is_on = summary else return Prediction { mean: 0.5, variance: 0.25 }
+    Prediction { mean: if is_on { 1.0 } else { 0.0 }, variance: 0.0 }
+  }
+}
+
+test "a value that's impossible under one hypothesis panics" {
+  var detector = Detector.new(Switch {}, 100.0)
+  detector.observe(false)
+  expect detector.log_likelihood(true).is_finite()
+  sim.allow_panics(1)
+  expect tasks.isolated(() => {
+    var doomed = copy detector
+    doomed.observe(true)
+  }) fails tasks.StopReport { .. }
 }

@@ -2,7 +2,7 @@
 
 import regime { Change, Counts, Detector, Measurements }
 import ./frequent_outliers { repeated }
-import ./outliers { changes, feed }
+import ./outliers { around, changes, feed, positions, sensor }
 
 test "counts that surge and keep moving are only announced as measurements" {
   counts = List.filled(300, 100) + repeated([300, 500], 500)
@@ -36,4 +36,13 @@ test "if the old start was pruned, the predicted level still shows that a brief 
 
   expect detector.last_change?.start == 300 and detector.most_likely()?.start == start
   expect detector.predict_if_unchanged() is some(next) and next.mean.is_near(5.0, 0.05)
+}
+
+test "far from the typical level, a change is found very late" {
+  var far = sensor(none), near = sensor(none)
+  readings = around(20.0, 300) + around(1000.0, 300) + around(1005.0, 2000)
+  expect positions(changes(feed(edit far, readings)))
+    == [(300, 1, 300, 304), (627, 301, 2239, 2243)]
+  expect positions(changes(feed(edit near, around(20.0, 600) + around(25.0, 40))))
+    == [(600, 1, 601, 605)]
 }

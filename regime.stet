@@ -5,11 +5,12 @@ pub module
 import ./inference/allowance { Allowance }
 import ./inference/beliefs { Beliefs, Capacity, ExpectedGap, most_probable }
 import ./inference/blend
-import ./inference/confirmation { Confirmer, Guess, MinSupport, Period }
+import ./inference/confirmation { Confirmation, Confirmer, Guess, MinSupport, Period }
 import ./inference/evidence { Evidence }
 import ./inference/ledger { Ledger }
 import ./inference/mass { is_sound, mass_through, share_through }
 import ./inference/run { Run }
+import ./inference/update
 import ./models/counts
 import ./models/measurements
 import ./models/model
@@ -17,17 +18,18 @@ import ./models/outcomes
 
 pub trait Model = model.Model
 
-pub type Change = confirmation.Change
+pub type Change = update.Change
 pub type Counts = counts.Counts
 pub type CountSummary = counts.CountSummary
 pub type Hypothesis<Summary: Owned + Copy> = beliefs.Hypothesis<Summary>
 pub type InvalidSetting = model.InvalidSetting
 pub type Measurements = measurements.Measurements
 pub type MeasurementSummary = measurements.MeasurementSummary
-pub type Observation<Value: Plain> = ledger.Observation<Value>
+pub type Observation<Value: Plain> = update.Observation<Value>
 pub type Outcomes = outcomes.Outcomes
 pub type OutcomeSummary = outcomes.OutcomeSummary
 pub type Prediction = model.Prediction
+pub type Update<Value: Plain = F64> = update.Update<Value>
 
 // The model can't describe the value, which would have been observation number `position`.
 pub data InvalidValue { position: Int }
@@ -44,19 +46,6 @@ pub data SetAside {
   // Up to this many wild values in a row are outliers. Any more are all taken in, and so are wild
   // values that keep coming.
   longest_burst: Int = 2,
-}
-
-// What one observation did. The default is for callers from before an update held any values.
-pub data Update<Value: Plain = F64> {
-  // The change that was confirmed, by this observation or one that waited for it. No other update
-  // reports it.
-  change: Change? = none,
-
-  // The total probability of the hypotheses that were pruned, or 0 if none was.
-  discarded: F64 = 0.0,
-
-  // The waiting values that this observation showed to be outliers, in order.
-  outliers: List<Observation<Value>> = [],
 }
 
 pub type Detector<M: Model> {
@@ -78,7 +67,7 @@ pub type Detector<M: Model> {
   // stream it can pass 1.
   pub readonly total_discarded: F64 = 0.0,
 }
-  claim @confirmer.observed == @beliefs.taken
+  claim @confirmer.taken == @beliefs.taken
 
   // The beliefs are of just the values that were taken in, and a start is the position of one.
   claim @ledger.taken.size == @beliefs.taken
@@ -110,50 +99,61 @@ pub type Detector<M: Model> {
   }
 
   // The caller is told positions, where the confirmer has indexes.
-  claim is_placed(@last_change, @confirmer.announced.last(), @ledger.taken)
+  claim is_in_positions(@last_change, @confirmer.announced.last(), @ledger.taken)
   claim if @last_change is some(last) {
     last.earliest_start <= last.start <= last.supported_since <= last.confirmed_at
   }
-  claim if @confirmer.supported_since is some(since) {
-    @holding_since == @ledger.taken[since].position and @held.start == since
+  claim if @confirmer.supported_index is some(since) {
+    @holding_since == @ledger.taken[since].position and @held.start_index == since
   }
   claim @held.is_end_of(@beliefs.history)
 
   // Evidence is credited to the right starts, and weighed against the regime that was last
   // announced.
   claim @evidence.is_for(@beliefs.hypotheses)
-  claim @evidence.known.start == (@confirmer.announced.last()?.start else 0)
-  claim @evidence.sure.start == (@confirmer.announced.last()?.supported_since else 0)
+  claim @evidence.known.start_index == (@confirmer.announced.last()?.start_index else 0)
+  claim @evidence.sure.start_index == (@confirmer.announced.last()?.supported_index else 0)
   claim @evidence.known.is_end_of(@beliefs.history) and @evidence.sure.is_end_of(@beliefs.history)
   claim identical(@evidence.latest, @beliefs.history.last())
-  claim @evidence.varied_at == 0 or varies_at<M>(@beliefs.history, @evidence.varied_at)
+  claim @evidence.varied_index == 0 or varies_at<M>(@beliefs.history, @evidence.varied_index)
 
   // The values had varied by the time that a change began to hold.
-  claim if @confirmer.supported_since is some(since) { varies_by<M>(@beliefs.history, since) }
-  claim @last_change is none or varies_by<M>(@beliefs.history, @evidence.sure.start)
+  claim if @confirmer.supported_index is some(since) { varies_by<M>(@beliefs.history, since) }
+  claim @last_change is none or varies_by<M>(@beliefs.history, @evidence.sure.start_index)
 
 spec fn varies_by<M: Model>(values: [M.Value], index: Int) -> Bool {
-  any at in 1..=index { varies_at<M>(values, at) }
+  any earlier in 1..=index { varies_at<M>(values, earlier) }
 }
 
-spec fn varies_at<M: Model>(values: [M.Value], at: Int) -> Bool {
-  0 < at < values.size and not M.are_surely_equal(values[at - 1], values[at])
+spec fn varies_at<M: Model>(values: [M.Value], index: Int) -> Bool {
+  0 < index < values.size and not M.are_surely_equal(values[index - 1], values[index])
 }
 
 // It's the same change, or lack of one, with a position in place of each of the confirmer's
 // indexes.
-spec fn is_placed<Value: Plain>(
-  placed: Change?,
-  by_index: Change?,
+spec fn is_in_positions<Value: Plain>(
+  by_position: Change?,
+  by_index: Confirmation?,
   taken: [Observation<Value>],
 ) -> Bool {
-  confirmed = by_index else return placed is none
-  change = placed else return false
-  is_at(taken, confirmed.start, change.start)
+  confirmed = by_index else return by_position is none
+  change = by_position else return false
+  is_at(taken, confirmed.start_index, change.start)
     and identical(change.support, confirmed.support)
-    and is_at(taken, confirmed.earliest_start - 1, change.earliest_start - 1)
-    and is_at(taken, confirmed.supported_since, change.supported_since)
-    and is_at(taken, confirmed.confirmed_at, change.confirmed_at)
+    and is_at(taken, confirmed.earliest_index - 1, change.earliest_start - 1)
+    and is_at(taken, confirmed.supported_index, change.supported_since)
+    and is_at(taken, confirmed.confirmed_index, change.confirmed_at)
+}
+
+// It's the same change, or lack of one, and each position is the same number as its index.
+spec fn has_same_numbers(by_position: Change?, by_index: Confirmation?) -> Bool {
+  confirmed = by_index else return by_position is none
+  change = by_position else return false
+  change.start == confirmed.start_index
+    and identical(change.support, confirmed.support)
+    and change.earliest_start == confirmed.earliest_index
+    and change.supported_since == confirmed.supported_index
+    and change.confirmed_at == confirmed.confirmed_index
 }
 
 spec fn is_at<Value: Plain>(taken: [Observation<Value>], index: Int, position: Int) -> Bool {
@@ -284,12 +284,12 @@ pub fn Detector.observe(edit self, value: M.Value) -> ignorable Update<M.Value> 
   // Until there's an outlier, and so always with the setting off, positions are the same as
   // indexes.
   claim if @ledger.outlier_count == 0 {
-    identical(@last_change, @confirmer.announced.last())
+    has_same_numbers(@last_change, @confirmer.announced.last())
       and every each in @hypotheses() { each.start == each.index }
   }
 
   // Nothing is announced while the values are all the same, from the first or the last change on.
-  claim if succeeds and result.change is not none { @varies_after(old @evidence.known.start) }
+  claim if succeeds and result.change is not none { @varies_after(old @evidence.known.start_index) }
 
   // Once a request has removed anything, that's from where the last change began to hold.
   claim if succeeds and result.change is not none { @varies_after((old self).unchanged_since()) }
@@ -372,11 +372,11 @@ spec fn Detector.announces(self, before: Detector<M>, change: Change?) -> Bool {
 
 // Returns the start of the shortest run that a change has to beat.
 spec fn Detector.unchanged_since(self) -> Int {
-  if @beliefs.was_cut { @evidence.sure.start } else { @evidence.known.start }
+  if @beliefs.was_cut { @evidence.sure.start_index } else { @evidence.known.start_index }
 }
 
 spec fn Detector.varies_after(self, index: Int) -> Bool {
-  any at in index + 1..@beliefs.taken { varies_at<M>(@beliefs.history, at) }
+  any later in index + 1..@beliefs.taken { varies_at<M>(@beliefs.history, later) }
 }
 
 fn Detector.is_wild(self, value: M.Value, limit: F64) -> Bool {
@@ -401,7 +401,7 @@ fn Detector.take_in_burst(edit self, burst: [Observation<M.Value>]) -> Update<M.
       and @ledger.waiting.is_empty()
     invariant if update.change is not none {
       @varies_after((old self).unchanged_since())
-        and (@confirmer.announced.last()?.confirmed_at else 0) >= old @beliefs.taken
+        and (@confirmer.announced.last()?.confirmed_index else 0) >= old @beliefs.taken
     }
 
     step = @take_in(each.value)
@@ -421,9 +421,9 @@ fn Detector.take_in(edit self, value: M.Value) -> Update<M.Value> {
   claim identical(@ledger.outliers, old @ledger.outliers) and @ledger.waiting.is_empty()
   claim if result.change is not none { @varies_after((old self).unchanged_since()) }
   claim if result.change is not none and @confirmer.announced.last() is some(confirmed) {
-    confirmed.confirmed_at == old @beliefs.taken
+    confirmed.confirmed_index == old @beliefs.taken
       and if (old @confirmer.announced).last() is some(last) {
-        confirmed.confirmed_at - last.confirmed_at >= @confirmer.period
+        confirmed.confirmed_index - last.confirmed_index >= @confirmer.period
       }
   }
 
@@ -437,7 +437,7 @@ fn Detector.take_in(edit self, value: M.Value) -> Update<M.Value> {
   @evidence = @evidence.extended(@beliefs.model, value, index, log_likelihoods, @beliefs.hypotheses)
 
   by_index = @confirmer.observe(guesses(@beliefs, @evidence))
-  if (by_index?.supported_since else @confirmer.supported_since) == index {
+  if (by_index?.supported_index else @confirmer.supported_index) == index {
     @holding_since = position
     @held = Run.new(index)
   }
@@ -446,31 +446,31 @@ fn Detector.take_in(edit self, value: M.Value) -> Update<M.Value> {
 
   confirmed = by_index else return Update { discarded }
   change = Change {
-    start: @beliefs.announced(confirmed.start).start,
+    start: @beliefs.announced(confirmed.start_index).start,
     support: confirmed.support,
     earliest_start: (@last_change?.supported_since else 0) + 1,
     supported_since: @holding_since,
     confirmed_at: position,
   }
 
-  // Without these steps, it takes a long search to prove that the last change is placed.
-  prove is_at(@ledger.taken, confirmed.earliest_start - 1, change.earliest_start - 1)
-  prove is_placed(change, confirmed, @ledger.taken)
+  // Without these steps, it takes a long search to prove that the positions are right.
+  prove is_at(@ledger.taken, confirmed.earliest_index - 1, change.earliest_start - 1)
+  prove is_in_positions(change, confirmed, @ledger.taken)
   @last_change = change
-  @evidence = @evidence.after_change(confirmed.start, @held, @beliefs)
+  @evidence = @evidence.after_change(confirmed.start_index, @held, @beliefs)
   Update { change, discarded }
 }
 
 fn guesses<M: Model>(beliefs: Beliefs<M>, evidence: Evidence<M>) -> List<Guess> {
   claim result.size == beliefs.hypotheses.size
   claim every at, each in beliefs.hypotheses {
-    result[at].start == each.index
+    result[at].start_index == each.index
       and identical(result[at].probability, each.probability())
       and result[at].has_evidence == evidence.favors(at, beliefs.was_cut)
   }
 
   List.filled_by(beliefs.hypotheses.size, at => Guess {
-    start: beliefs.hypotheses[at].index,
+    start_index: beliefs.hypotheses[at].index,
     probability: beliefs.hypotheses[at].probability(),
     has_evidence: evidence.favors(at, beliefs.was_cut),
   })

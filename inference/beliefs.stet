@@ -14,7 +14,7 @@ pub type Capacity = Int where it >= 1
 // back. So probabilities are kept as logarithms.
 type LogProbability = F64 where it.is_finite()
 
-// The hypothesis that the current regime's first observation was number `start`, counting from 0.
+// The hypothesis that the current regime's first observation was the one at position `start`.
 pub type Hypothesis<Summary: Owned + Copy> {
   pub readonly start: Size,
 
@@ -355,7 +355,7 @@ fn prune<Summary: Owned + Copy>(
   dropped.probability()
 }
 
-// Returns the position of the hypothesis to prune, which is the least probable apart from the
+// Returns the place of the hypothesis to prune, which is the least probable apart from the
 // newest quarter and the bridges. In a tie, that's the latest.
 //
 // A new hypothesis is improbable until it has seen a few values. If it had to compete at once, the
@@ -406,7 +406,7 @@ fn normalize<Summary: Owned + Copy>(edit hypotheses: List<Hypothesis<Summary>>) 
   }
 }
 
-// Returns the position of the most probable hypothesis. In a tie, that's the earliest.
+// Returns the place of the most probable hypothesis. In a tie, that's the earliest.
 pub fn most_probable<Summary: Owned + Copy>(hypotheses: [Hypothesis<Summary>]) -> Size {
   require not hypotheses.is_empty()
 

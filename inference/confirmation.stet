@@ -12,185 +12,190 @@
 // too. After a wild value, the best start is the return to normal, and the evidence belongs to the
 // brief regime before it. That's too short to be announced itself, so its evidence counts as well.
 //
-// A confirmer only hears of the values that were taken in, and its positions count just those.
+// A confirmer only hears of the values that were taken in, so starts and ranges here are indexes.
 
 // Below a half, a later start would more likely replace a change than follow it, so the same change
 // would often be announced again. A support of 1 is only ever reached by rounding.
 pub type MinSupport = F64 where 0.5 <= it < 1.0
 pub type Period = Int where it >= 1
 
-pub data Guess { start: Size, probability: F64, has_evidence: Bool }
+pub data Guess { start_index: Size, probability: F64, has_evidence: Bool }
 
-// A confirmed change. Positions count observations from 0.
-pub data Change {
-  // The most probable position of the new regime's first value.
-  start: Size,
-
-  // The probability that the regime began from `earliest_start` to `supported_since`, inclusive.
+// A confirmed change, by index. The caller is given a `Change`, which has positions.
+pub data Confirmation {
+  // The best start in the range from `earliest_index` to `supported_index`, and the range's
+  // probability.
+  start_index: Size,
   support: F64,
-  earliest_start: Size,
+  earliest_index: Size,
 
-  // The first and last observations of the confirmation period.
-  supported_since: Size,
-  confirmed_at: Size,
+  // The first and last values of the confirmation period.
+  supported_index: Size,
+  confirmed_index: Size,
 }
 
 pub type Confirmer {
   pub readonly min_support: MinSupport,
   pub readonly period: Period,
-  pub readonly observed: Size = 0,
+  pub readonly taken: Size = 0,
 
   // The first regime begins at 0, which isn't a change.
-  earliest_start: Size = 1,
+  earliest_index: Size = 1,
 
   // This is none unless a change is waiting to be confirmed.
-  pub readonly supported_since: Size? = none,
+  pub readonly supported_index: Size? = none,
 
   // The guesses after each observation, and every announcement. Only proofs see these.
   pub readonly history: ProofOnly<List<List<Guess>>> = proof_only([]),
-  pub readonly announced: ProofOnly<List<Change>> = proof_only([]),
+  pub readonly announced: ProofOnly<List<Confirmation>> = proof_only([]),
 }
-  claim @history.size == @observed and @earliest_start >= 1
-  claim if @supported_since is some(since) {
-    since < @observed < since + @period and every at in since..@observed {
-      total_between(@history[at], @earliest_start, since) >= @min_support
-        and is_shown(@history[at], @earliest_start, since, @period)
+  claim @history.size == @taken and @earliest_index >= 1
+  claim if @supported_index is some(since) {
+    since < @taken < since + @period and every at in since..@taken {
+      total_between(@history[at], @earliest_index, since) >= @min_support
+        and is_shown(@history[at], @earliest_index, since, @period)
     }
   }
 
   // Each announced change had enough support at every observation of a whole period.
   claim every change in @announced {
-    change.supported_since + @period - 1 == change.confirmed_at < @observed
-      and every at in change.supported_since..=change.confirmed_at {
-        total_between(@history[at], change.earliest_start, change.supported_since) >= @min_support
+    change.supported_index + @period - 1 == change.confirmed_index < @taken
+      and every at in change.supported_index..=change.confirmed_index {
+        total_between(@history[at], change.earliest_index, change.supported_index) >= @min_support
       }
   }
 
   // It had evidence at every one of them too, and at the last, that's for the start that it
   // reports.
   claim every change in @announced {
-    every at in change.supported_since..=change.confirmed_at {
-      is_shown(@history[at], change.earliest_start, change.supported_since, @period)
+    every at in change.supported_index..=change.confirmed_index {
+      is_shown(@history[at], change.earliest_index, change.supported_index, @period)
     }
   }
   claim every change in @announced {
-    has_evidence_for(@history[change.confirmed_at], change.earliest_start, change.start, @period)
+    has_evidence_for(
+      @history[change.confirmed_index],
+      change.earliest_index,
+      change.start_index,
+      @period,
+    )
   }
 
   // It reports the support that its range had when it was confirmed, and the best start in it then.
   claim every change in @announced {
     identical(
       change.support,
-      total_between(@history[change.confirmed_at], change.earliest_start, change.supported_since),
+      total_between(
+        @history[change.confirmed_index],
+        change.earliest_index,
+        change.supported_index,
+      ),
     )
   }
   claim every change in @announced {
     is_best_start(
-      @history[change.confirmed_at],
-      change.earliest_start,
-      change.supported_since,
-      change.start,
+      @history[change.confirmed_index],
+      change.earliest_index,
+      change.supported_index,
+      change.start_index,
     )
   }
 
   // No start counts toward two announcements, and none is announced twice.
   claim every change in @announced {
-    1 <= change.earliest_start <= change.start <= change.supported_since < @earliest_start
+    1 <= change.earliest_index <= change.start_index <= change.supported_index < @earliest_index
   }
   claim every i in 0..@announced.size, j in 0..i {
-    @announced[j].supported_since < @announced[i].earliest_start
-      and @announced[j].start < @announced[i].start
+    @announced[j].supported_index < @announced[i].earliest_index
+      and @announced[j].start_index < @announced[i].start_index
   }
 
   // A range opens, and a period can begin, only after the last announcement's.
-  claim @earliest_start == (@announced.last()?.supported_since else 0) + 1
-  claim if @announced.last() is some(last) and @supported_since is some(since) {
-    last.confirmed_at < since
+  claim @earliest_index == (@announced.last()?.supported_index else 0) + 1
+  claim if @announced.last() is some(last) and @supported_index is some(since) {
+    last.confirmed_index < since
   }
 
   // Nothing is announced while the best guess is the first regime, or a change that's already
   // known.
   claim every change in @announced {
     beats_earlier_starts(
-      @history[change.confirmed_at],
-      change.earliest_start,
-      change.supported_since,
+      @history[change.confirmed_index],
+      change.earliest_index,
+      change.supported_index,
     )
   }
 
 pub fn Confirmer.new(min_support: MinSupport, period: Period) -> Confirmer {
-  claim result.earliest_start == 1
+  claim result.earliest_index == 1
 
   Confirmer { min_support, period }
 }
 
 // Takes the guesses as they stand after one more observation, and returns the change that this
 // confirms, if any.
-pub fn Confirmer.observe(edit self, guesses: [Guess]) -> Change? {
+pub fn Confirmer.observe(edit self, guesses: [Guess]) -> Confirmation? {
   claim identical(@history, old @history + [guesses])
   claim identical(
     @announced,
     if result is some(change) { old @announced + [change] } else { old @announced },
   )
-  claim if result is some(change) { change.confirmed_at == old @observed }
+  claim if result is some(change) { change.confirmed_index == old @taken }
   claim if result is some(change) { change.support >= @min_support }
 
   // The ranges leave no gaps, so every start can count toward some change.
-  claim if result is some(change) { change.earliest_start == old @earliest_start }
-  claim @earliest_start
-    == if result is some(change) { change.supported_since + 1 } else { old @earliest_start }
+  claim if result is some(change) { change.earliest_index == old @earliest_index }
+  claim @earliest_index
+    == if result is some(change) { change.supported_index + 1 } else { old @earliest_index }
 
   // Announcements are at least a period apart.
   claim if result is some(change) and (old @announced).last() is some(last) {
-    change.confirmed_at - last.confirmed_at >= @period
+    change.confirmed_index - last.confirmed_index >= @period
   }
 
   // A period either goes on or begins now.
-  claim if @supported_since is some(since) {
-    since == old @observed or since == old @supported_since
-  }
+  claim if @supported_index is some(since) { since == old @taken or since == old @supported_index }
 
   claim if result is some(change) {
-    @supported_since is none
-      and (change.supported_since == old @observed
-        or change.supported_since == old @supported_since)
+    @supported_index is none
+      and (change.supported_index == old @taken or change.supported_index == old @supported_index)
   }
 
   // A change that holds is never ignored: it's announced, or it waits with its time intact.
-  claim if is_change(guesses, old @earliest_start, old @observed, @min_support, @period) {
-    result is not none or @supported_since is not none
+  claim if is_change(guesses, old @earliest_index, old @taken, @min_support, @period) {
+    result is not none or @supported_index is not none
   }
 
-  claim if old @supported_since is some(since)
-      and is_change(guesses, old @earliest_start, since, @min_support, @period) {
-    if @observed == since + @period { result is not none } else { @supported_since == since }
+  claim if old @supported_index is some(since)
+      and is_change(guesses, old @earliest_index, since, @min_support, @period) {
+    if @taken == since + @period { result is not none } else { @supported_index == since }
   }
 
-  now = @observed
-  @observed += 1
+  now = @taken
+  @taken += 1
   @history = proof_only(@history + [guesses])
-  @supported_since = if @supported_since is some(since)
-      and holds(guesses, @earliest_start, since, @min_support, @period) {
+  @supported_index = if @supported_index is some(since)
+      and holds(guesses, @earliest_index, since, @min_support, @period) {
     since
-  } else if holds(guesses, @earliest_start, now, @min_support, @period) {
+  } else if holds(guesses, @earliest_index, now, @min_support, @period) {
     now
   } else {
     none
   }
 
-  since = try @supported_since
+  since = try @supported_index
   if now - since + 1 < @period { return none }
 
-  change = Change {
-    start: best_start(guesses, @earliest_start, since),
-    support: support(guesses, @earliest_start, since),
-    earliest_start: @earliest_start,
-    supported_since: since,
-    confirmed_at: now,
+  change = Confirmation {
+    start_index: best_start(guesses, @earliest_index, since),
+    support: support(guesses, @earliest_index, since),
+    earliest_index: @earliest_index,
+    supported_index: since,
+    confirmed_index: now,
   }
 
-  @earliest_start = since + 1
-  @supported_since = none
+  @earliest_index = since + 1
+  @supported_index = none
   @announced = proof_only(@announced + [change])
   change
 }
@@ -205,7 +210,9 @@ fn holds(guesses: [Guess], first: Int, last: Int, min_support: F64, period: Peri
 
   if not has_support(guesses, first, last, min_support) { return false }
   best = best_start(guesses, first, last)
-  guesses.any(guess => guess.has_evidence and max(first, best - period) <= guess.start <= best)
+  guesses.any(
+    guess => guess.has_evidence and max(first, best - period) <= guess.start_index <= best
+  )
 }
 
 // If several starts tie for the best, this asks for evidence for each.
@@ -227,7 +234,7 @@ spec fn is_shown(guesses: [Guess], first: Int, last: Int, period: Int) -> Bool {
 // The values favor this start, or one in its range that's at most a period before it.
 spec fn has_evidence_for(guesses: [Guess], first: Int, start: Int, period: Int) -> Bool {
   any guess in guesses {
-    guess.has_evidence and guess.start >= first and 0 <= start - guess.start <= period
+    guess.has_evidence and guess.start_index >= first and 0 <= start - guess.start_index <= period
   }
 }
 
@@ -237,15 +244,16 @@ fn has_support(guesses: [Guess], first: Int, last: Int, min_support: F64) -> Boo
   var rival = 0.0
   for at, guess in guesses {
     invariant rival == 0.0
-      or any seen in guesses[..at] { seen.start < first and seen.probability == rival }
-    invariant rival >= 0.0
-      and every seen in guesses[..at] { seen.start >= first or not (seen.probability > rival) }
+      or any seen in guesses[..at] { seen.start_index < first and seen.probability == rival }
+    invariant rival >= 0.0 and every seen in guesses[..at] {
+      seen.start_index >= first or not (seen.probability > rival)
+    }
 
-    if guess.start < first and guess.probability > rival { rival = guess.probability }
+    if guess.start_index < first and guess.probability > rival { rival = guess.probability }
   }
 
   support(guesses, first, last) >= min_support
-    and guesses.any(guess => first <= guess.start <= last and guess.probability > rival)
+    and guesses.any(guess => first <= guess.start_index <= last and guess.probability > rival)
 }
 
 spec fn is_probable(guesses: [Guess], first: Int, last: Int, min_support: F64) -> Bool {
@@ -258,7 +266,7 @@ fn support(guesses: [Guess], first: Int, last: Int) -> F64 {
 
   var total = 0.0
   for guess in guesses {
-    if first <= guess.start <= last { total += guess.probability }
+    if first <= guess.start_index <= last { total += guess.probability }
   }
 
   total
@@ -267,14 +275,14 @@ fn support(guesses: [Guess], first: Int, last: Int) -> F64 {
 spec fn total_between(guesses: [Guess], first: Int, last: Int) -> F64 {
   guess = guesses.last() else return 0.0
   rest = total_between(guesses[..guesses.size - 1], first, last)
-  if first <= guess.start <= last { rest + guess.probability } else { rest }
+  if first <= guess.start_index <= last { rest + guess.probability } else { rest }
 }
 
 // Some start from `first` to `last` is possible, and more probable than any before `first`.
 spec fn beats_earlier_starts(guesses: [Guess], first: Int, last: Int) -> Bool {
   any best in guesses {
-    first <= best.start <= last and best.probability > 0.0 and every guess in guesses {
-      if guess.start < first { not (guess.probability >= best.probability) }
+    first <= best.start_index <= last and best.probability > 0.0 and every guess in guesses {
+      if guess.start_index < first { not (guess.probability >= best.probability) }
     }
   }
 }
@@ -283,16 +291,16 @@ fn best_start(guesses: [Guess], first: Int, last: Int) -> Size {
   claim first <= result <= last
   claim is_best_start(guesses, first, last, result)
 
-  in_range = guesses.filter(guess => first <= guess.start <= last)
+  in_range = guesses.filter(guess => first <= guess.start_index <= last)
   best = in_range.max_by(guess => guess.probability) else panic("a range with support has a guess")
-  best.start
+  best.start_index
 }
 
 // There's a guess at this start, and none from `first` to `last` is more probable.
 spec fn is_best_start(guesses: [Guess], first: Int, last: Int, start: Int) -> Bool {
   any best in guesses {
-    best.start == start and every guess in guesses {
-      if first <= guess.start <= last { not (guess.probability > best.probability) }
+    best.start_index == start and every guess in guesses {
+      if first <= guess.start_index <= last { not (guess.probability > best.probability) }
     }
   }
 }

@@ -29,7 +29,7 @@ pub fn is_wide(spans: [Int], at: Size) -> Bool {
   spans.size >= 8 and spans[at] >= 2 and spans.count(each => each >= spans[at]) <= spans.size / 4
 }
 
-// Of the hypotheses from position `first` on, the newest has one value, and none is more than twice
+// Of the hypotheses from place `first` on, the newest has one value, and none is more than twice
 // as long as the next. So every length up to their longest has one within a factor of two.
 pub spec fn covers_every_length<Summary: Owned + Copy>(
   hypotheses: [Hypothesis<Summary>],
@@ -77,7 +77,7 @@ pub spec fn is_bridge<Summary: Owned + Copy>(hypotheses: [Hypothesis<Summary>], 
     and 4 * count_as_wide(hypotheses, span(hypotheses, at), 0) <= hypotheses.size
 }
 
-// How many hypotheses, from position `first` on, have a span of at least `width`.
+// How many hypotheses, from place `first` on, have a span of at least `width`.
 spec fn count_as_wide<Summary: Owned + Copy>(
   hypotheses: [Hypothesis<Summary>],
   width: Int,

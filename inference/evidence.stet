@@ -8,8 +8,6 @@
 // regime mixes values from both sides of the change, and any later start would seem to beat it. So
 // once a request has removed anything, a start also has to beat just the values since that change
 // began to hold. A request can come at any time, so the evidence is always kept both ways.
-//
-// Starts and positions here count only the values that were taken in, as a hypothesis's index does.
 
 import ./beliefs { Beliefs, Hypothesis }
 import ./run { Run }
@@ -21,7 +19,7 @@ const log_of_enough = (100.0).ln()
 
 // These are the logs of how many times more likely a start has made its values than each kind of no
 // change has. They only count the values since the last announcement.
-pub data Tally { start: Size, against_known: F64 = 0.0, against_sure: F64 = 0.0 }
+pub data Tally { start_index: Size, against_known: F64 = 0.0, against_sure: F64 = 0.0 }
 
 pub type Evidence<M: Model> {
   // The regime that would be going on, from its announced start.
@@ -30,9 +28,9 @@ pub type Evidence<M: Model> {
   // The same from the last start in its change's range, by when it had surely begun.
   pub readonly sure: Run<M>,
 
-  // The latest value, and the last position whose value differed from the one before, or 0.
+  // The latest value, and the last index whose value differed from the one before, or 0.
   pub readonly latest: M.Value? = none,
-  pub readonly varied_at: Size = 0,
+  pub readonly varied_index: Size = 0,
 
   // There's one for each hypothesis, in the same order.
   pub readonly tallies: List<Tally> = [],
@@ -43,46 +41,47 @@ pub fn Evidence.new() -> Evidence<M> { Evidence { known: Run.new(0), sure: Run.n
 // Starts afresh, against the regime that has just been announced.
 pub fn Evidence.after_change(
   self,
-  start: Size,
+  start_index: Size,
   take sure: Run<M>,
   beliefs: Beliefs<M>,
 ) -> Evidence<M> {
   claim result.is_for(beliefs.hypotheses)
-  claim result.known.start == start and result.known.is_end_of(beliefs.history)
+  claim result.known.start_index == start_index and result.known.is_end_of(beliefs.history)
   claim identical(result.sure, old sure)
-  claim identical(result.latest, @latest) and result.varied_at == @varied_at
+  claim identical(result.latest, @latest) and result.varied_index == @varied_index
 
   Evidence {
     ..self,
-    known: Run.announced(start, beliefs),
+    known: Run.announced(start_index, beliefs),
     sure,
-    tallies: beliefs.hypotheses.map(each => Tally { start: each.index }),
+    tallies: beliefs.hypotheses.map(each => Tally { start_index: each.index }),
   }
 }
 
 // Returns the evidence after one more value. `log_likelihoods` has that value's under each start so
-// far, and then under its own, which is `position`. `kept` is what pruning left of those starts.
+// far, and then under its own, which is `index`. `kept` is what pruning left of those starts.
 pub fn Evidence.extended(
   take self,
   model: M,
   value: M.Value,
-  position: Size,
+  index: Size,
   log_likelihoods: [F64],
   kept: [Hypothesis<M.Summary>],
 ) -> Evidence<M> {
-  claim if (old self).lacks_one_at_most(position, kept) { result.is_for(kept) }
+  claim if (old self).lacks_one_at_most(index, kept) { result.is_for(kept) }
   claim identical(result.known.values, (old self).known.values + [value])
   claim identical(result.sure.values, (old self).sure.values + [value])
-  claim result.known.start == (old self).known.start and result.sure.start == (old self).sure.start
+  claim result.known.start_index == (old self).known.start_index
+    and result.sure.start_index == (old self).sure.start_index
   claim identical(result.latest, some(value))
-  claim result.varied_at
-    == if (old self).is_repeat(value) { (old self).varied_at } else { position }
+  claim result.varied_index
+    == if (old self).is_repeat(value) { (old self).varied_index } else { index }
 
   if_known = model.log_likelihood(@known.summary, value)
   if_sure = model.log_likelihood(@sure.summary, value)
-  varied_at = if @is_repeat(value) { @varied_at } else { position }
+  varied_index = if @is_repeat(value) { @varied_index } else { index }
   var tallies = take @tallies
-  tallies.push(Tally { start: position })
+  tallies.push(Tally { start_index: index })
   for at, edit tally in tallies {
     tally.against_known += log_likelihoods[at] - if_known
     tally.against_sure += log_likelihoods[at] - if_sure
@@ -90,7 +89,7 @@ pub fn Evidence.extended(
 
   if tallies.size > kept.size {
     var pruned = 0
-    while pruned < kept.size and tallies[pruned].start == kept[pruned].index { pruned += 1 }
+    while pruned < kept.size and tallies[pruned].start_index == kept[pruned].index { pruned += 1 }
     _ = tallies.remove(pruned)
   }
 
@@ -98,21 +97,25 @@ pub fn Evidence.extended(
     known: @known.extended(value),
     sure: @sure.extended(value),
     latest: value,
-    varied_at,
+    varied_index,
     tallies,
   }
 }
 
 // Drops the tallies of the starts that were pruned on request. `kept` is what that left.
 pub fn Evidence.keep_only(edit self, kept: [Hypothesis<M.Summary>]) {
-  proved require every i in 0..@tallies.size, j in 0..i { @tallies[j].start < @tallies[i].start }
+  proved require every i in 0..@tallies.size, j in 0..i {
+    @tallies[j].start_index < @tallies[i].start_index
+  }
+
   proved require every each in kept {
-    any tally in @tallies { tally.start == each.index }
+    any tally in @tallies { tally.start_index == each.index }
   }
 
   claim @is_for(kept) and @is_part_of(old self)
 
-  @tallies = kept.map(each => @tallies[@tallies.partition_point(tally => tally.start < each.index)])
+  @tallies =
+    kept.map(each => @tallies[@tallies.partition_point(tally => tally.start_index < each.index)])
 }
 
 // Nothing has changed since `before`, except that some tallies may be gone.
@@ -128,23 +131,23 @@ fn Evidence.is_repeat(self, value: M.Value) -> Bool {
 
 pub spec fn Evidence.is_for(self, hypotheses: [Hypothesis<M.Summary>]) -> Bool {
   @tallies.size == hypotheses.size
-    and every at, each in hypotheses { @tallies[at].start == each.index }
+    and every at, each in hypotheses { @tallies[at].start_index == each.index }
 }
 
-// `kept` has the tallies' starts and then `position`, apart from one that may have been pruned.
-spec fn Evidence.lacks_one_at_most(self, position: Int, kept: [Hypothesis<M.Summary>]) -> Bool {
+// `kept` has the tallies' starts and then `index`, apart from one that may have been pruned.
+spec fn Evidence.lacks_one_at_most(self, index: Int, kept: [Hypothesis<M.Summary>]) -> Bool {
   any gone in 0..=@tallies.size + 1 {
     kept.size == @tallies.size + Int(gone > @tallies.size) and every at, each in kept {
       source = if at < gone { at } else { at + 1 }
-      each.index == if source < @tallies.size { @tallies[source].start } else { position }
+      each.index == if source < @tallies.size { @tallies[source].start_index } else { index }
     }
   }
 }
 
-// Says whether the values clearly favor the start of the hypothesis at this position. Values that
+// Says whether the values clearly favor the start of the hypothesis at this place. Values that
 // are all the same can't, but rounding in huge log likelihoods can make a ratio say that they do.
 pub fn Evidence.favors(self, at: Size, was_cut: Bool) -> Bool {
-  beats_known = @varied_at > @known.start and @tallies[at].against_known >= log_of_enough
-  beats_sure = @varied_at > @sure.start and @tallies[at].against_sure >= log_of_enough
+  beats_known = @varied_index > @known.start_index and @tallies[at].against_known >= log_of_enough
+  beats_sure = @varied_index > @sure.start_index and @tallies[at].against_sure >= log_of_enough
   beats_known and (beats_sure or not was_cut)
 }

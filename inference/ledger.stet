@@ -1,6 +1,6 @@
 // Keeps track of what became of each accepted value: it was taken in, it's an outlier, or it waits.
 
-pub data Observation<Value: Plain> { position: Size, value: Value }
+import ./update { Observation }
 
 pub type Ledger<Value: Plain> {
   // The number of values so far, which is also the position of the next one.

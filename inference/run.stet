@@ -5,8 +5,7 @@ import ./beliefs { Beliefs }
 import ../models/model { Model }
 
 pub type Run<M: Model> {
-  // This counts only the values that were taken in, as a hypothesis's index does.
-  pub readonly start: Size,
+  pub readonly start_index: Size,
   pub readonly summary: M.Summary,
 
   // Only proofs see these.
@@ -20,25 +19,29 @@ pub type Run<M: Model> {
   }
 
 // Returns a run whose first value is yet to come.
-pub fn Run.new(start: Size) -> Run<M> { Run { start, summary: M.empty_summary() } }
+pub fn Run.new(start_index: Size) -> Run<M> { Run { start_index, summary: M.empty_summary() } }
 
 // Returns the run of the hypothesis whose start was announced.
-pub fn Run.announced(start: Size, beliefs: Beliefs<M>) -> Run<M> {
-  claim result.start == start and result.is_end_of(beliefs.history)
+pub fn Run.announced(start_index: Size, beliefs: Beliefs<M>) -> Run<M> {
+  claim result.start_index == start_index and result.is_end_of(beliefs.history)
 
   Run {
-    start,
-    summary: beliefs.announced(start).summary,
-    values: proof_only(beliefs.history[start..]),
+    start_index,
+    summary: beliefs.announced(start_index).summary,
+    values: proof_only(beliefs.history[start_index..]),
   }
 }
 
 pub fn Run.extended(self, value: M.Value) -> Run<M> {
-  claim result.start == @start and identical(result.values, @values + [value])
+  claim result.start_index == @start_index and identical(result.values, @values + [value])
 
-  Run { start: @start, summary: M.extended(@summary, value), values: proof_only(@values + [value]) }
+  Run {
+    start_index: @start_index,
+    summary: M.extended(@summary, value),
+    values: proof_only(@values + [value]),
+  }
 }
 
 pub spec fn Run.is_end_of(self, history: [M.Value]) -> Bool {
-  @start <= history.size and identical(@values, history[@start..])
+  @start_index <= history.size and identical(@values, history[@start_index..])
 }

@@ -51,16 +51,10 @@ pub data SetAside {
 pub type Detector<M: Model> {
   beliefs: Beliefs<M>,
   evidence: Evidence<M>,
-  confirmer: Confirmer,
+  confirmer: Confirmer<M>,
   set_aside: SetAside?,
   ledger: Ledger<M.Value>,
   allowance: Allowance,
-
-  // The position where a change last began to hold. The confirmer only knows that value's index.
-  holding_since: Size = 0,
-
-  // The values from there on.
-  held: Run<M>,
   pub readonly last_change: Change? = none,
 
   // The sum of every update's `discarded`, and of what `prune_before` has reported. On a long
@@ -103,10 +97,9 @@ pub type Detector<M: Model> {
   claim if @last_change is some(last) {
     last.earliest_start <= last.start <= last.supported_since <= last.confirmed_at
   }
-  claim if @confirmer.supported_index is some(since) {
-    @holding_since == @ledger.taken[since].position and @held.start_index == since
+  claim if @confirmer.pending is some(run) {
+    is_at(@ledger.taken, run.start_index, run.start_position) and run.is_end_of(@beliefs.history)
   }
-  claim @held.is_end_of(@beliefs.history)
 
   // Evidence is credited to the right starts, and weighed against the regime that was last
   // announced.
@@ -118,7 +111,7 @@ pub type Detector<M: Model> {
   claim @evidence.varied_index == 0 or varies_at<M>(@beliefs.history, @evidence.varied_index)
 
   // The values had varied by the time that a change began to hold.
-  claim if @confirmer.supported_index is some(since) { varies_by<M>(@beliefs.history, since) }
+  claim if @confirmer.pending is some(run) { varies_by<M>(@beliefs.history, run.start_index) }
   claim @last_change is none or varies_by<M>(@beliefs.history, @evidence.sure.start_index)
 
 spec fn varies_by<M: Model>(values: [M.Value], index: Int) -> Bool {
@@ -231,7 +224,6 @@ pub fn Detector.new(
     set_aside: outliers,
     ledger: Ledger.new(),
     allowance: Allowance.new(outliers?.longest_burst else 0),
-    held: Run.new(0),
   }
 }
 
@@ -436,20 +428,17 @@ fn Detector.take_in(edit self, value: M.Value) -> Update<M.Value> {
   @total_discarded += discarded
   @evidence = @evidence.extended(@beliefs.model, value, index, log_likelihoods, @beliefs.hypotheses)
 
-  by_index = @confirmer.observe(guesses(@beliefs, @evidence))
-  if (by_index?.supported_index else @confirmer.supported_index) == index {
-    @holding_since = position
-    @held = Run.new(index)
-  }
+  (confirmed, sure) = @confirmer.observe(guesses(@beliefs, @evidence), Observation {
+    position,
+    value,
+  }) else return Update { discarded }
 
-  @held = @held.extended(value)
-
-  confirmed = by_index else return Update { discarded }
+  known = Run.announced(confirmed.start_index, @beliefs)
   change = Change {
-    start: @beliefs.announced(confirmed.start_index).start,
+    start: known.start_position,
     support: confirmed.support,
     earliest_start: (@last_change?.supported_since else 0) + 1,
-    supported_since: @holding_since,
+    supported_since: sure.start_position,
     confirmed_at: position,
   }
 
@@ -457,7 +446,7 @@ fn Detector.take_in(edit self, value: M.Value) -> Update<M.Value> {
   prove is_at(@ledger.taken, confirmed.earliest_index - 1, change.earliest_start - 1)
   prove is_in_positions(change, confirmed, @ledger.taken)
   @last_change = change
-  @evidence = @evidence.after_change(confirmed.start_index, @held, @beliefs)
+  @evidence = @evidence.after_change(known, sure, @beliefs.hypotheses)
   Update { change, discarded }
 }
 
@@ -506,7 +495,7 @@ pub fn Detector.prune_before(edit self, position: Int) -> ignorable F64 fails In
   // It isn't an observation, and each remaining start keeps both kinds of evidence.
   claim @has_settings_of(old self) and @evidence.is_part_of(old @evidence)
   claim identical(@ledger, old @ledger) and identical(@confirmer, old @confirmer)
-  claim identical(@last_change, old @last_change) and @holding_since == old @holding_since
+  claim identical(@last_change, old @last_change)
 
   if not (0 <= position < @observed()) {
     fail InvalidSetting {

@@ -74,12 +74,6 @@ pub fn Beliefs.hazard(self) -> F64 {
   if @taken == 0 { 1.0 } else { 1.0 / @expected_gap }
 }
 
-// Returns the hypothesis whose start was announced, which is the one with this index.
-pub fn Beliefs.announced(self, index: Size) -> read Hypothesis<M.Summary> {
-  @hypotheses.first_where(each => each.index == index)
-    else panic("an announced start has a hypothesis")
-}
-
 // Returns how well each hypothesis predicted the value, and then how well a new regime did.
 pub fn Beliefs.log_likelihoods(self, value: M.Value) -> List<F64> {
   claim result.size == @hypotheses.size + 1

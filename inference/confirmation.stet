@@ -14,6 +14,10 @@
 //
 // A confirmer only hears of the values that were taken in, so starts and ranges here are indexes.
 
+import ./run { Run }
+import ./update { Observation }
+import ../models/model { Model }
+
 // Below a half, a later start would more likely replace a change than follow it, so the same change
 // would often be announced again. A support of 1 is only ever reached by rounding.
 pub type MinSupport = F64 where 0.5 <= it < 1.0
@@ -34,7 +38,7 @@ pub data Confirmation {
   confirmed_index: Size,
 }
 
-pub type Confirmer {
+pub type Confirmer<M: Model> {
   pub readonly min_support: MinSupport,
   pub readonly period: Period,
   pub readonly taken: Size = 0,
@@ -42,15 +46,15 @@ pub type Confirmer {
   // The first regime begins at 0, which isn't a change.
   earliest_index: Size = 1,
 
-  // This is none unless a change is waiting to be confirmed.
-  pub readonly supported_index: Size? = none,
+  // The values since a change began to hold, or none if no change is yet to be confirmed.
+  pub readonly pending: Run<M>? = none,
 
   // The guesses after each observation, and every announcement. Only proofs see these.
   pub readonly history: ProofOnly<List<List<Guess>>> = proof_only([]),
   pub readonly announced: ProofOnly<List<Confirmation>> = proof_only([]),
 }
   claim @history.size == @taken and @earliest_index >= 1
-  claim if @supported_index is some(since) {
+  claim if @pending?.start_index is some(since) {
     since < @taken < since + @period and every at in since..@taken {
       total_between(@history[at], @earliest_index, since) >= @min_support
         and is_shown(@history[at], @earliest_index, since, @period)
@@ -112,7 +116,7 @@ pub type Confirmer {
 
   // A range opens, and a period can begin, only after the last announcement's.
   claim @earliest_index == (@announced.last()?.supported_index else 0) + 1
-  claim if @announced.last() is some(last) and @supported_index is some(since) {
+  claim if @announced.last() is some(last) and @pending?.start_index is some(since) {
     last.confirmed_index < since
   }
 
@@ -126,65 +130,72 @@ pub type Confirmer {
     )
   }
 
-pub fn Confirmer.new(min_support: MinSupport, period: Period) -> Confirmer {
+pub fn Confirmer.new(min_support: MinSupport, period: Period) -> Confirmer<M> {
   claim result.earliest_index == 1
 
   Confirmer { min_support, period }
 }
 
-// Takes the guesses as they stand after one more observation, and returns the change that this
-// confirms, if any.
-pub fn Confirmer.observe(edit self, guesses: [Guess]) -> Confirmation? {
+// Takes the guesses as they stand after the latest value. If that confirms a change, returns it,
+// along with the run of its confirmation period.
+pub fn Confirmer.observe(
+  edit self,
+  guesses: [Guess],
+  latest: Observation<M.Value>,
+) -> (Confirmation, Run<M>)? {
   claim identical(@history, old @history + [guesses])
   claim identical(
     @announced,
-    if result is some(change) { old @announced + [change] } else { old @announced },
+    if result is some((change, _)) { old @announced + [change] } else { old @announced },
   )
-  claim if result is some(change) { change.confirmed_index == old @taken }
-  claim if result is some(change) { change.support >= @min_support }
+  claim if result is some((change, _)) { change.confirmed_index == old @taken }
+  claim if result is some((change, _)) { change.support >= @min_support }
 
   // The ranges leave no gaps, so every start can count toward some change.
-  claim if result is some(change) { change.earliest_index == old @earliest_index }
+  claim if result is some((change, _)) { change.earliest_index == old @earliest_index }
   claim @earliest_index
-    == if result is some(change) { change.supported_index + 1 } else { old @earliest_index }
+    == if result is some((change, _)) { change.supported_index + 1 } else { old @earliest_index }
 
   // Announcements are at least a period apart.
-  claim if result is some(change) and (old @announced).last() is some(last) {
+  claim if result is some((change, _)) and (old @announced).last() is some(last) {
     change.confirmed_index - last.confirmed_index >= @period
   }
 
   // A period either goes on or begins now.
-  claim if @supported_index is some(since) { since == old @taken or since == old @supported_index }
-
-  claim if result is some(change) {
-    @supported_index is none
-      and (change.supported_index == old @taken or change.supported_index == old @supported_index)
+  claim if @pending is some(run) { (old self).goes_on_or_begins(run, latest) }
+  claim if result is some((change, run)) {
+    @pending is none
+      and change.supported_index == run.start_index
+      and (old self).goes_on_or_begins(run, latest)
   }
 
-  // A change that holds is never ignored: it's announced, or it waits with its time intact.
+  // A change that holds is never ignored: it's announced, or it's pending with its time intact.
   claim if is_change(guesses, old @earliest_index, old @taken, @min_support, @period) {
-    result is not none or @supported_index is not none
+    result is not none or @pending is not none
   }
 
-  claim if old @supported_index is some(since)
+  claim if (old @pending)?.start_index is some(since)
       and is_change(guesses, old @earliest_index, since, @min_support, @period) {
-    if @taken == since + @period { result is not none } else { @supported_index == since }
+    if @taken == since + @period { result is not none } else { @pending?.start_index == since }
   }
 
   now = @taken
   @taken += 1
   @history = proof_only(@history + [guesses])
-  @supported_index = if @supported_index is some(since)
-      and holds(guesses, @earliest_index, since, @min_support, @period) {
-    since
+  run = if @pending.take() is some(pending)
+      and holds(guesses, @earliest_index, pending.start_index, @min_support, @period) {
+    pending.extended(latest.value)
   } else if holds(guesses, @earliest_index, now, @min_support, @period) {
-    now
+    Run<M>.new(latest.position, now).extended(latest.value)
   } else {
-    none
+    return none
   }
 
-  since = try @supported_index
-  if now - since + 1 < @period { return none }
+  since = run.start_index
+  if now - since + 1 < @period {
+    @pending = run
+    return none
+  }
 
   change = Confirmation {
     start_index: best_start(guesses, @earliest_index, since),
@@ -195,9 +206,16 @@ pub fn Confirmer.observe(edit self, guesses: [Guess]) -> Confirmation? {
   }
 
   @earliest_index = since + 1
-  @supported_index = none
   @announced = proof_only(@announced + [change])
-  change
+  (change, run)
+}
+
+// The run is the pending one with the latest value added, or else it begins with that value.
+spec fn Confirmer.goes_on_or_begins(self, run: Run<M>, latest: Observation<M.Value>) -> Bool {
+  begins = run.start_position == latest.position
+    and run.start_index == @taken
+    and identical(run.values, [latest.value])
+  begins or (@pending is some(pending) and run.follows(pending, latest.value))
 }
 
 // Says whether the starts from `first` to `last` count as a change, at this observation.

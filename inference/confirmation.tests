@@ -1,15 +1,21 @@
+import ../models/outcomes { Outcomes }
+
 // Each item of the script is one observation's guesses. Ten observations with no sign of a change
 // come first, so the script begins at index 10.
 fn announced_for(period: Period, script: [List<Guess>]) -> List<Confirmation> {
-  var confirmer = Confirmer.new(0.75, period)
-  for _ in 0..10 { expect confirmer.observe([unfavored(0, 1.0)]) is none }
-
-  var changes = List<Confirmation>()
-  for guesses in script {
-    if confirmer.observe(guesses) is some(change) { changes.push(change) }
+  var confirmer = Confirmer<Outcomes>.new(0.75, period)
+  for _ in 0..10 {
+    expect confirmed(edit confirmer, [unfavored(0, 1.0)]) is none
   }
 
-  changes
+  script.filter_map(guesses => confirmed(edit confirmer, guesses))
+}
+
+// Only the guesses decide what's confirmed, so any value will do.
+fn confirmed(edit confirmer: Confirmer<Outcomes>, guesses: [Guess]) -> Confirmation? {
+  (change, _) =
+    try confirmer.observe(guesses, Observation { position: confirmer.taken, value: true })
+  change
 }
 
 fn favored(start_index: Size, probability: F64) -> Guess {

@@ -9,7 +9,7 @@
 // once a request has removed anything, a start also has to beat just the values since that change
 // began to hold. A request can come at any time, so the evidence is always kept both ways.
 
-import ./beliefs { Beliefs, Hypothesis }
+import ./beliefs { Hypothesis }
 import ./run { Run }
 import ../models/model { Model }
 
@@ -36,25 +36,24 @@ pub type Evidence<M: Model> {
   pub readonly tallies: List<Tally> = [],
 }
 
-pub fn Evidence.new() -> Evidence<M> { Evidence { known: Run.new(0), sure: Run.new(0) } }
+pub fn Evidence.new() -> Evidence<M> { Evidence { known: Run.new(0, 0), sure: Run.new(0, 0) } }
 
 // Starts afresh, against the regime that has just been announced.
 pub fn Evidence.after_change(
   self,
-  start_index: Size,
+  take known: Run<M>,
   take sure: Run<M>,
-  beliefs: Beliefs<M>,
+  hypotheses: [Hypothesis<M.Summary>],
 ) -> Evidence<M> {
-  claim result.is_for(beliefs.hypotheses)
-  claim result.known.start_index == start_index and result.known.is_end_of(beliefs.history)
-  claim identical(result.sure, old sure)
+  claim result.is_for(hypotheses)
+  claim identical(result.known, old known) and identical(result.sure, old sure)
   claim identical(result.latest, @latest) and result.varied_index == @varied_index
 
   Evidence {
     ..self,
-    known: Run.announced(start_index, beliefs),
+    known,
     sure,
-    tallies: beliefs.hypotheses.map(each => Tally { start_index: each.index }),
+    tallies: hypotheses.map(each => Tally { start_index: each.index }),
   }
 }
 
@@ -69,10 +68,8 @@ pub fn Evidence.extended(
   kept: [Hypothesis<M.Summary>],
 ) -> Evidence<M> {
   claim if (old self).lacks_one_at_most(index, kept) { result.is_for(kept) }
-  claim identical(result.known.values, (old self).known.values + [value])
-  claim identical(result.sure.values, (old self).sure.values + [value])
-  claim result.known.start_index == (old self).known.start_index
-    and result.sure.start_index == (old self).sure.start_index
+  claim result.known.follows((old self).known, value)
+    and result.sure.follows((old self).sure, value)
   claim identical(result.latest, some(value))
   claim result.varied_index
     == if (old self).is_repeat(value) { (old self).varied_index } else { index }

@@ -5,6 +5,7 @@ import ./beliefs { Beliefs }
 import ../models/model { Model }
 
 pub type Run<M: Model> {
+  pub readonly start_position: Size,
   pub readonly start_index: Size,
   pub readonly summary: M.Summary,
 
@@ -19,27 +20,44 @@ pub type Run<M: Model> {
   }
 
 // Returns a run whose first value is yet to come.
-pub fn Run.new(start_index: Size) -> Run<M> { Run { start_index, summary: M.empty_summary() } }
+pub fn Run.new(start_position: Size, start_index: Size) -> Run<M> {
+  Run { start_position, start_index, summary: M.empty_summary() }
+}
 
 // Returns the run of the hypothesis whose start was announced.
 pub fn Run.announced(start_index: Size, beliefs: Beliefs<M>) -> Run<M> {
   claim result.start_index == start_index and result.is_end_of(beliefs.history)
+  claim any each in beliefs.hypotheses {
+    each.index == start_index and each.start == result.start_position
+  }
+
+  hypothesis = beliefs.hypotheses.first_where(each => each.index == start_index)
+    else panic("an announced start has a hypothesis")
 
   Run {
+    start_position: hypothesis.start,
     start_index,
-    summary: beliefs.announced(start_index).summary,
+    summary: hypothesis.summary,
     values: proof_only(beliefs.history[start_index..]),
   }
 }
 
 pub fn Run.extended(self, value: M.Value) -> Run<M> {
-  claim result.start_index == @start_index and identical(result.values, @values + [value])
+  claim result.follows(self, value)
 
   Run {
+    start_position: @start_position,
     start_index: @start_index,
     summary: M.extended(@summary, value),
     values: proof_only(@values + [value]),
   }
+}
+
+// It's the same run as `before`, with one more value.
+pub spec fn Run.follows(self, before: Run<M>, value: M.Value) -> Bool {
+  @start_position == before.start_position
+    and @start_index == before.start_index
+    and identical(@values, before.values + [value])
 }
 
 pub spec fn Run.is_end_of(self, history: [M.Value]) -> Bool {

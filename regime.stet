@@ -5,11 +5,10 @@ pub module
 import ./inference/allowance { Allowance }
 import ./inference/beliefs { Beliefs, Capacity, ExpectedGap, most_probable }
 import ./inference/blend
-import ./inference/confirmation { Confirmation, Confirmer, Guess, MinSupport, Period }
-import ./inference/evidence { Evidence }
+import ./inference/confirmation { Confirmer, MinSupport, Period }
 import ./inference/ledger { Ledger }
 import ./inference/mass { is_sound, mass_through, share_through }
-import ./inference/run { Run }
+import ./inference/tracker { Tracker }
 import ./inference/update
 import ./models/counts
 import ./models/measurements
@@ -49,9 +48,7 @@ pub data SetAside {
 }
 
 pub type Detector<M: Model> {
-  beliefs: Beliefs<M>,
-  evidence: Evidence<M>,
-  confirmer: Confirmer<M>,
+  tracker: Tracker<M>,
   set_aside: SetAside?,
   ledger: Ledger<M.Value>,
   allowance: Allowance,
@@ -61,16 +58,12 @@ pub type Detector<M: Model> {
   // stream it can pass 1.
   pub readonly total_discarded: F64 = 0.0,
 }
-  claim @confirmer.taken == @beliefs.taken
-
-  // The beliefs are of just the values that were taken in, and a start is the position of one.
-  claim @ledger.taken.size == @beliefs.taken
-    and every index, each in @ledger.taken { identical(each.value, @beliefs.history[index]) }
-  claim every each in @beliefs.hypotheses { each.start == @ledger.taken[each.index].position }
+  // The tracker has heard of just the values that were taken in.
+  claim identical(@tracker.taken, @ledger.taken)
 
   // No more than the longest burst wait. With the setting off, every value is taken in.
   claim if @set_aside is some(rule) {
-    @ledger.waiting.size <= rule.longest_burst < @confirmer.period
+    @ledger.waiting.size <= rule.longest_burst < @tracker.confirmer.period
   } else {
     @ledger.waiting.is_empty() and @ledger.outlier_count == 0
   }
@@ -93,65 +86,10 @@ pub type Detector<M: Model> {
   }
 
   // The caller is told positions, where the confirmer has indexes.
-  claim is_in_positions(@last_change, @confirmer.announced.last(), @ledger.taken)
+  claim @tracker.is_last_change(@last_change)
   claim if @last_change is some(last) {
     last.earliest_start <= last.start <= last.supported_since <= last.confirmed_at
   }
-  claim if @confirmer.pending is some(run) {
-    is_at(@ledger.taken, run.start_index, run.start_position) and run.is_end_of(@beliefs.history)
-  }
-
-  // Evidence is credited to the right starts, and weighed against the regime that was last
-  // announced.
-  claim @evidence.is_for(@beliefs.hypotheses)
-  claim @evidence.known.start_index == (@confirmer.announced.last()?.start_index else 0)
-  claim @evidence.sure.start_index == (@confirmer.announced.last()?.supported_index else 0)
-  claim @evidence.known.is_end_of(@beliefs.history) and @evidence.sure.is_end_of(@beliefs.history)
-  claim identical(@evidence.latest, @beliefs.history.last())
-  claim @evidence.varied_index == 0 or varies_at<M>(@beliefs.history, @evidence.varied_index)
-
-  // The values had varied by the time that a change began to hold.
-  claim if @confirmer.pending is some(run) { varies_by<M>(@beliefs.history, run.start_index) }
-  claim @last_change is none or varies_by<M>(@beliefs.history, @evidence.sure.start_index)
-
-spec fn varies_by<M: Model>(values: [M.Value], index: Int) -> Bool {
-  any earlier in 1..=index { varies_at<M>(values, earlier) }
-}
-
-spec fn varies_at<M: Model>(values: [M.Value], index: Int) -> Bool {
-  0 < index < values.size and not M.are_surely_equal(values[index - 1], values[index])
-}
-
-// It's the same change, or lack of one, with a position in place of each of the confirmer's
-// indexes.
-spec fn is_in_positions<Value: Plain>(
-  by_position: Change?,
-  by_index: Confirmation?,
-  taken: [Observation<Value>],
-) -> Bool {
-  confirmed = by_index else return by_position is none
-  change = by_position else return false
-  is_at(taken, confirmed.start_index, change.start)
-    and identical(change.support, confirmed.support)
-    and is_at(taken, confirmed.earliest_index - 1, change.earliest_start - 1)
-    and is_at(taken, confirmed.supported_index, change.supported_since)
-    and is_at(taken, confirmed.confirmed_index, change.confirmed_at)
-}
-
-// It's the same change, or lack of one, and each position is the same number as its index.
-spec fn has_same_numbers(by_position: Change?, by_index: Confirmation?) -> Bool {
-  confirmed = by_index else return by_position is none
-  change = by_position else return false
-  change.start == confirmed.start_index
-    and identical(change.support, confirmed.support)
-    and change.earliest_start == confirmed.earliest_index
-    and change.supported_since == confirmed.supported_index
-    and change.confirmed_at == confirmed.confirmed_index
-}
-
-spec fn is_at<Value: Plain>(taken: [Observation<Value>], index: Int, position: Int) -> Bool {
-  0 <= index < taken.size and taken[index].position == position
-}
 
 // `expected_gap` is the number of observations that you expect between changes, on average.
 // `max_hypotheses` bounds the memory, and the work for each value.
@@ -181,12 +119,12 @@ pub fn Detector.new(
   claim if succeeds {
     result.observed() == 0
       and result.total_discarded == 0.0
-      and not result.beliefs.was_cut
-      and identical(result.beliefs.model, model)
-      and result.beliefs.expected_gap == expected_gap
-      and result.beliefs.capacity == max_hypotheses
-      and result.confirmer.min_support == min_support
-      and result.confirmer.period == confirmation_period
+      and not result.tracker.beliefs.was_cut
+      and identical(result.tracker.beliefs.model, model)
+      and result.tracker.beliefs.expected_gap == expected_gap
+      and result.tracker.beliefs.capacity == max_hypotheses
+      and result.tracker.confirmer.min_support == min_support
+      and result.tracker.confirmer.period == confirmation_period
       and identical(result.set_aside, outliers)
       and result.allowance.left == result.allowance.full
   }
@@ -218,9 +156,7 @@ pub fn Detector.new(
   }
 
   Detector {
-    beliefs: Beliefs.new(model, gap, capacity),
-    evidence: Evidence.new(),
-    confirmer: Confirmer.new(support, period),
+    tracker: Tracker.new(Beliefs.new(model, gap, capacity), Confirmer.new(support, period)),
     set_aside: outliers,
     ledger: Ledger.new(),
     allowance: Allowance.new(outliers?.longest_burst else 0),
@@ -231,7 +167,8 @@ pub fn Detector.new(
 pub fn Detector.observe(edit self, value: M.Value) -> ignorable Update<M.Value> fails InvalidValue {
   claim fails == not M.accepts(value)
   claim if fails { identical(self, old self) }
-  claim @has_settings_of(old self) and @beliefs.was_cut == old @beliefs.was_cut
+  claim @tracker.has_settings_of(old @tracker) and identical(@set_aside, old @set_aside)
+  claim @tracker.beliefs.was_cut == old @tracker.beliefs.was_cut
 
   spec is_wild = old @set_aside is some(rule) and (old self).is_wild(value, rule.limit)
   spec is_allowed = 10 * (old @waiting().size + 1) <= old @allowance.left
@@ -241,7 +178,8 @@ pub fn Detector.observe(edit self, value: M.Value) -> ignorable Update<M.Value> 
 
   // A value that isn't wild is taken in, and makes outliers of those that waited.
   claim if succeeds and not is_wild {
-    @is_one_step_from(old self, latest, result)
+    @tracker.is_one_step_from(old @tracker, latest, result.discarded)
+      and identical(@total_discarded, old @total_discarded + result.discarded)
       and identical(result.outliers, old @ledger.waiting)
       and @waiting().is_empty()
       and @allowance.left
@@ -270,32 +208,37 @@ pub fn Detector.observe(edit self, value: M.Value) -> ignorable Update<M.Value> 
   claim if succeeds {
     @observed() == old @observed() + 1
       and identical(@ledger.outliers, old @ledger.outliers + result.outliers)
-      and @announces(old self, result.change)
+      and @tracker.announces(old @tracker, result.change)
+      and identical(@last_change, result.change else old @last_change)
+  }
+
+  // A change's range opens just after the last one's.
+  claim if succeeds and result.change is some(change) {
+    change.earliest_start == ((old @last_change)?.supported_since else 0) + 1
   }
 
   // Until there's an outlier, and so always with the setting off, positions are the same as
   // indexes.
-  claim if @ledger.outlier_count == 0 {
-    has_same_numbers(@last_change, @confirmer.announced.last())
-      and every each in @hypotheses() { each.start == each.index }
-  }
+  claim if @ledger.outlier_count == 0 { @tracker.has_positions_equal_to_indexes(@last_change) }
 
   // Nothing is announced while the values are all the same, from the first or the last change on.
-  claim if succeeds and result.change is not none { @varies_after(old @evidence.known.start_index) }
+  claim if succeeds and result.change is not none {
+    @tracker.varies_after(old @tracker.evidence.known.start_index)
+  }
 
   // Once a request has removed anything, that's from where the last change began to hold.
-  claim if succeeds and result.change is not none { @varies_after((old self).unchanged_since()) }
+  claim if succeeds and result.change is not none {
+    @tracker.varies_after((old @tracker).unchanged_since())
+  }
 
   // Whatever requests have removed, one step from one value to another isn't announced twice.
-  claim if succeeds and result.change is not none and old @beliefs.was_cut {
-    old @last_change is none or any first in 1..@beliefs.taken {
-      varies_at<M>(@beliefs.history, first) and @varies_after(first)
-    }
+  claim if succeeds and result.change is not none and old @tracker.beliefs.was_cut {
+    old @last_change is none or @tracker.varies_twice()
   }
 
   if not M.accepts(value) { fail InvalidValue { position: @observed() } }
 
-  if @set_aside is some(rule) and @is_wild(value, rule.limit) {
+  update = if @set_aside is some(rule) and @is_wild(value, rule.limit) {
     @ledger.hold(value)
     if not @allowance.covers(@ledger.waiting.size) {
       @allowance.exhaust()
@@ -303,166 +246,21 @@ pub fn Detector.observe(edit self, value: M.Value) -> ignorable Update<M.Value> 
       return Update {}
     }
 
-    burst = @ledger.release_waiting()
-    return @take_in_burst(burst)
+    @tracker.take_in_burst(@ledger.admit_waiting(), edit @total_discarded)
+  } else {
+    outliers = @ledger.reject_waiting()
+    @allowance.spend(outliers.size)
+    @allowance.give_back_a_tenth()
+    Update { ..@tracker.take_in(@ledger.admit(value), edit @total_discarded), outliers }
   }
 
-  outliers = @ledger.reject_waiting()
-  @allowance.spend(outliers.size)
-  update = @take_in(value)
-  @allowance.give_back_a_tenth()
-  Update { ..update, outliers }
-}
-
-spec fn Detector.has_settings_of(self, before: Detector<M>) -> Bool {
-  identical(@beliefs.model, before.beliefs.model)
-    and @beliefs.expected_gap == before.beliefs.expected_gap
-    and @beliefs.capacity == before.beliefs.capacity
-    and @confirmer.period == before.confirmer.period
-    and @confirmer.min_support == before.confirmer.min_support
-    and identical(@set_aside, before.set_aside)
-}
-
-// Just this value has been taken in since `before`, and the update says what pruning then lost. The
-// confirmer has judged the real probabilities and evidence.
-spec fn Detector.is_one_step_from(
-  self,
-  before: Detector<M>,
-  next: Observation<M.Value>,
-  update: Update<M.Value>,
-) -> Bool {
-  log_likelihoods = before.beliefs.log_likelihoods(next.value)
-  unpruned = before.beliefs.reweighed(next.value, next.position, log_likelihoods)
-  weighed = before.evidence.extended(
-    @beliefs.model,
-    next.value,
-    before.beliefs.taken,
-    log_likelihoods,
-    @hypotheses(),
-  )
-
-  identical(@ledger.taken, before.ledger.taken + [next])
-    and identical(@beliefs.history, before.beliefs.history + [next.value])
-    and @hypotheses().size == min(unpruned.size, @beliefs.capacity)
-    and beliefs.keeps_the_best(unpruned, @hypotheses())
-    and beliefs.drops_only_the_least_useful(unpruned, @hypotheses())
-    and beliefs.reports_the_loss(unpruned, @hypotheses(), update.discarded)
-    and identical(@total_discarded, before.total_discarded + update.discarded)
-    and identical(@confirmer.history, before.confirmer.history + [guesses(@beliefs, weighed)])
-}
-
-// This is all that the confirmer has announced since `before`. Its range opens just after the last.
-spec fn Detector.announces(self, before: Detector<M>, change: Change?) -> Bool {
-  count = before.confirmer.announced.size
-  @confirmer.announced.size == count + Int(change is not none)
-    and identical(@confirmer.announced[..count], before.confirmer.announced)
-    and identical(@last_change, change else before.last_change)
-    and if change is some(next) {
-      next.earliest_start == (before.last_change?.supported_since else 0) + 1
-    }
-}
-
-// Returns the start of the shortest run that a change has to beat.
-spec fn Detector.unchanged_since(self) -> Int {
-  if @beliefs.was_cut { @evidence.sure.start_index } else { @evidence.known.start_index }
-}
-
-spec fn Detector.varies_after(self, index: Int) -> Bool {
-  any later in index + 1..@beliefs.taken { varies_at<M>(@beliefs.history, later) }
-}
-
-fn Detector.is_wild(self, value: M.Value, limit: F64) -> Bool {
-  @predict_if_unchanged() is some(expected) and @beliefs.model.is_wild(value, expected, limit)
-}
-
-// Takes in values that had been waiting, in order. They're too few to confirm two changes.
-fn Detector.take_in_burst(edit self, burst: [Observation<M.Value>]) -> Update<M.Value> {
-  proved require @ledger.waiting.is_empty() and burst.size <= @confirmer.period
-  proved require every at, each in burst { each.position == @observed() + at }
-
-  claim @has_settings_of(old self) and @announces(old self, result.change)
-  claim @beliefs.was_cut == old @beliefs.was_cut
-  claim identical(@ledger.taken, old @ledger.taken + burst) and @ledger.waiting.is_empty()
-  claim identical(@ledger.outliers, old @ledger.outliers) and result.outliers.is_empty()
-  claim if result.change is not none { @varies_after((old self).unchanged_since()) }
-
-  var update = Update<M.Value> {}
-  for at, each in burst {
-    invariant @has_settings_of(old self) and @announces(old self, update.change)
-    invariant identical(@ledger.taken, old @ledger.taken + burst[..at])
-      and @ledger.waiting.is_empty()
-    invariant if update.change is not none {
-      @varies_after((old self).unchanged_since())
-        and (@confirmer.announced.last()?.confirmed_index else 0) >= old @beliefs.taken
-    }
-
-    step = @take_in(each.value)
-    update.change = step.change else update.change
-    update.discarded += step.discarded
-  }
-
+  if update.change is some(change) { @last_change = change }
   update
 }
 
-fn Detector.take_in(edit self, value: M.Value) -> Update<M.Value> {
-  proved require @ledger.waiting.is_empty()
-
-  claim @has_settings_of(old self) and @announces(old self, result.change)
-  claim @beliefs.was_cut == old @beliefs.was_cut
-  claim @is_one_step_from(old self, Observation { position: old @observed(), value }, result)
-  claim identical(@ledger.outliers, old @ledger.outliers) and @ledger.waiting.is_empty()
-  claim if result.change is not none { @varies_after((old self).unchanged_since()) }
-  claim if result.change is not none and @confirmer.announced.last() is some(confirmed) {
-    confirmed.confirmed_index == old @beliefs.taken
-      and if (old @confirmer.announced).last() is some(last) {
-        confirmed.confirmed_index - last.confirmed_index >= @confirmer.period
-      }
-  }
-
-  index = @beliefs.taken
-  position = @ledger.admit(value)
-
-  // These are much of the work, so the probabilities and the evidence share them.
-  log_likelihoods = @beliefs.log_likelihoods(value)
-  discarded = @beliefs.observe(value, position, log_likelihoods)
-  @total_discarded += discarded
-  @evidence = @evidence.extended(@beliefs.model, value, index, log_likelihoods, @beliefs.hypotheses)
-
-  (confirmed, sure) = @confirmer.observe(guesses(@beliefs, @evidence), Observation {
-    position,
-    value,
-  }) else return Update { discarded }
-
-  known = Run.announced(confirmed.start_index, @beliefs)
-  change = Change {
-    start: known.start_position,
-    support: confirmed.support,
-    earliest_start: (@last_change?.supported_since else 0) + 1,
-    supported_since: sure.start_position,
-    confirmed_at: position,
-  }
-
-  // Without these steps, it takes a long search to prove that the positions are right.
-  prove is_at(@ledger.taken, confirmed.earliest_index - 1, change.earliest_start - 1)
-  prove is_in_positions(change, confirmed, @ledger.taken)
-  @last_change = change
-  @evidence = @evidence.after_change(known, sure, @beliefs.hypotheses)
-  Update { change, discarded }
-}
-
-fn guesses<M: Model>(beliefs: Beliefs<M>, evidence: Evidence<M>) -> List<Guess> {
-  claim result.size == beliefs.hypotheses.size
-  claim every at, each in beliefs.hypotheses {
-    result[at].start_index == each.index
-      and identical(result[at].probability, each.probability())
-      and result[at].has_evidence == evidence.favors(at, beliefs.was_cut)
-  }
-
-  List.filled_by(beliefs.hypotheses.size, at => Guess {
-    start_index: beliefs.hypotheses[at].index,
-    probability: beliefs.hypotheses[at].probability(),
-    has_evidence: evidence.favors(at, beliefs.was_cut),
-  })
+fn Detector.is_wild(self, value: M.Value, limit: F64) -> Bool {
+  @predict_if_unchanged() is some(expected)
+    and @tracker.beliefs.model.is_wild(value, expected, limit)
 }
 
 // Prunes the hypotheses whose starts are before the position, rescales the rest, and returns the
@@ -482,20 +280,16 @@ pub fn Detector.prune_before(edit self, position: Int) -> ignorable F64 fails In
 
   // If there's nothing to prune, the probabilities aren't even rounded again.
   claim if succeeds and @hypotheses().size == old @hypotheses().size {
-    result == 0.0 and identical(@beliefs, old @beliefs)
+    result == 0.0 and identical(@tracker.beliefs, old @tracker.beliefs)
   }
 
   claim if (old @hypotheses()).all(each => each.start >= position) {
     @hypotheses().size == old @hypotheses().size
   }
 
-  // Only a request that removes something makes a change need more evidence.
-  claim @beliefs.was_cut == (old @beliefs.was_cut or @hypotheses().size < old @hypotheses().size)
-
-  // It isn't an observation, and each remaining start keeps both kinds of evidence.
-  claim @has_settings_of(old self) and @evidence.is_part_of(old @evidence)
-  claim identical(@ledger, old @ledger) and identical(@confirmer, old @confirmer)
-  claim identical(@last_change, old @last_change)
+  // It isn't an observation.
+  claim @tracker.has_only_lost_starts(old @tracker) and identical(@set_aside, old @set_aside)
+  claim identical(@ledger, old @ledger) and identical(@last_change, old @last_change)
 
   if not (0 <= position < @observed()) {
     fail InvalidSetting {
@@ -504,16 +298,15 @@ pub fn Detector.prune_before(edit self, position: Int) -> ignorable F64 fails In
     }
   }
 
-  discarded = @beliefs.prune_before(position)
+  discarded = @tracker.prune_before(position)
   @total_discarded += discarded
-  @evidence.keep_only(@beliefs.hypotheses)
   discarded
 }
 
 // Returns the number of values so far, which is also the position of the next one. Outliers and
 // waiting values count too.
 pub fn Detector.observed(self) -> Size {
-  claim result == @beliefs.history.size + @outlier_count() + @waiting().size
+  claim result == @tracker.beliefs.history.size + @outlier_count() + @waiting().size
 
   @ledger.observed
 }
@@ -526,9 +319,9 @@ pub fn Detector.outlier_count(self) -> Size { @ledger.outlier_count }
 
 // Returns every hypothesis, the earliest start first.
 pub fn Detector.hypotheses(self) -> [Hypothesis<M.Summary>] {
-  claim identical(result, @beliefs.hypotheses)
+  claim identical(result, @tracker.beliefs.hypotheses)
 
-  @beliefs.hypotheses
+  @tracker.beliefs.hypotheses
 }
 
 // Returns the most probable hypothesis, or none before the first value.
@@ -630,18 +423,18 @@ pub fn Detector.relevant_past(self, confidence: F64 = 0.9) -> Size {
 }
 
 // Predicts the next value, by blending every hypothesis with the chance that a new regime begins.
-pub fn Detector.predict(self) -> Prediction { blend.predict(@beliefs) }
+pub fn Detector.predict(self) -> Prediction { blend.predict(@tracker.beliefs) }
 
 // Predicts the next value supposing that the current regime goes on, so its mean is the best
 // estimate of the current level. Returns none before the first value.
 pub fn Detector.predict_if_unchanged(self) -> Prediction? {
   if @observed() == 0 { return none }
-  blend.predict_if_unchanged(@beliefs)
+  blend.predict_if_unchanged(@tracker.beliefs)
 }
 
 // Returns the natural logarithm of the probability that the next value is this one, or for a
 // measurement, of its density. It's the same blend as in `predict`.
 pub fn Detector.log_likelihood(self, value: M.Value) -> F64 fails InvalidValue {
   if not M.accepts(value) { fail InvalidValue { position: @observed() } }
-  blend.log_likelihood(@beliefs, value)
+  blend.log_likelihood(@tracker.beliefs, value)
 }

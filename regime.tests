@@ -84,8 +84,8 @@ test "the relevant past shrinks at a change, and then grows again" {
 
 test "a detector's defaults are those in README.md" {
   detector = Detector.new(Outcomes(), 100.0)
-  expect detector.beliefs.capacity == 200
-  expect detector.confirmer.min_support == 0.9 and detector.confirmer.period == 5
+  expect detector.tracker.beliefs.capacity == 200
+  expect detector.tracker.confirmer.min_support == 0.9 and detector.tracker.confirmer.period == 5
 }
 
 test "the default confidence for the relevant past is 0.9" {

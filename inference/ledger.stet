@@ -37,14 +37,14 @@ spec fn times_listed<Value: Plain>(list: [Observation<Value>], position: Int) ->
 
 pub fn Ledger.new() -> Ledger<Value> { Ledger {} }
 
-// Records that the next value is taken in, and returns its position.
-pub fn Ledger.admit(edit self, value: Value) -> Size {
+// Records that the next value is taken in, and returns it with its position.
+pub fn Ledger.admit(edit self, value: Value) -> Observation<Value> {
   proved require @waiting.is_empty()
 
-  position = @observed
+  latest = Observation { position: @observed, value }
   @observed += 1
-  @taken = proof_only(@taken + [Observation { position, value }])
-  position
+  @taken = proof_only(@taken + [latest])
+  latest
 }
 
 // Records that the next value waits.
@@ -57,29 +57,26 @@ pub fn Ledger.hold(edit self, value: Value) {
 
 // Makes outliers of the waiting values, and returns them.
 pub fn Ledger.reject_waiting(edit self) -> List<Observation<Value>> {
-  spec first = @observed - @waiting.size
-  prove every position: Int {
-    times_listed(@waiting, position) == Int(first <= position < first + @waiting.size)
-  } by {
-    consecutive(@waiting, first, position)
-  }
-
+  proof each_is_listed_once(@waiting, @observed - @waiting.size)
   @outlier_count += @waiting.size
   @outliers = proof_only(@outliers + @waiting)
   replace(edit @waiting, [])
 }
 
-proof fn consecutive<Value: Plain>(list: [Observation<Value>], first: Int, position: Int) {
-  require every at, each in list { each.position == first + at }
-
-  claim times_listed(list, position) == Int(first <= position < first + list.size)
-
-  if list.size > 0 { consecutive(list[..list.size - 1], first, position) }
+// Records that the waiting values are taken in, and returns them.
+pub fn Ledger.admit_waiting(edit self) -> List<Observation<Value>> {
+  proof each_is_listed_once(@waiting, @observed - @waiting.size)
+  @taken = proof_only(@taken + @waiting)
+  replace(edit @waiting, [])
 }
 
-// Returns the waiting values, and goes back to before they came. If they're then admitted in order,
-// each gets the position that it had.
-pub fn Ledger.release_waiting(edit self) -> List<Observation<Value>> {
-  @observed -= @waiting.size
-  replace(edit @waiting, [])
+// Consecutive values bring each of their positions once to the list that they join.
+proof fn each_is_listed_once<Value: Plain>(list: [Observation<Value>], first: Int) {
+  require every at, each in list { each.position == first + at }
+
+  claim every position: Int {
+    times_listed(list, position) == Int(first <= position < first + list.size)
+  }
+
+  if list.size > 0 { each_is_listed_once(list[..list.size - 1], first) }
 }

@@ -2,12 +2,11 @@
 
 pub module
 
-import ./inference/allowance { Allowance }
 import ./inference/beliefs { Beliefs, Capacity, ExpectedGap, most_probable }
 import ./inference/blend
 import ./inference/confirmation { Confirmer, MinSupport, Period }
-import ./inference/ledger { Ledger }
 import ./inference/mass { is_sound, mass_through, share_through }
+import ./inference/screen { Screen }
 import ./inference/tracker { Tracker }
 import ./inference/update
 import ./models/counts
@@ -28,6 +27,7 @@ pub type Observation<Value: Plain> = update.Observation<Value>
 pub type Outcomes = outcomes.Outcomes
 pub type OutcomeSummary = outcomes.OutcomeSummary
 pub type Prediction = model.Prediction
+pub type SetAside = screen.SetAside
 pub type Update<Value: Plain = F64> = update.Update<Value>
 
 // The model can't describe the value, which would have been observation number `position`.
@@ -37,21 +37,13 @@ InvalidValue is Shown {
   fn text(self) -> Text { "observation {@position} is outside the model's range" }
 }
 
-// Asks a detector to set outliers aside. A wild value then waits to see what follows it.
-pub data SetAside {
-  // A value is wild if it's more than this many standard deviations from what's predicted.
-  limit: F64 = 4.0,
-
-  // Up to this many wild values in a row are outliers. Any more are all taken in, and so are wild
-  // values that keep coming.
-  longest_burst: Int = 2,
-}
-
+// Follows one stream of values, and keeps probabilities for when its current regime began.
 pub type Detector<M: Model> {
+  // The screen decides which values are taken in, and the tracker finds the regimes in those.
+  screen: Screen<M.Value>,
   tracker: Tracker<M>,
-  set_aside: SetAside?,
-  ledger: Ledger<M.Value>,
-  allowance: Allowance,
+
+  // The latest announcement.
   pub readonly last_change: Change? = none,
 
   // The sum of every update's `discarded`, and of what `prune_before` has reported. On a long
@@ -59,31 +51,10 @@ pub type Detector<M: Model> {
   pub readonly total_discarded: F64 = 0.0,
 }
   // The tracker has heard of just the values that were taken in.
-  claim identical(@tracker.taken, @ledger.taken)
+  claim identical(@tracker.taken, @screen.ledger.taken)
 
-  // No more than the longest burst wait. With the setting off, every value is taken in.
-  claim if @set_aside is some(rule) {
-    @ledger.waiting.size <= rule.longest_burst < @tracker.confirmer.period
-  } else {
-    @ledger.waiting.is_empty() and @ledger.outlier_count == 0
-  }
-
-  // However the wild values are spaced, no stretch of the stream is thrown away. Beyond a first
-  // few, at most one of its values in 11 is an outlier.
-  claim if @set_aside is some(rule) {
-    every last in 0..@ledger.outliers.size, first in 0..=last {
-      length = @ledger.outliers[last].position - @ledger.outliers[first].position + 1
-      11 * (last - first + 1) <= length + 50 * rule.longest_burst
-    }
-  }
-
-  // The allowance covers the values that wait, and is still short by what recent outliers used.
-  claim @allowance.full == 50 * (@set_aside?.longest_burst else 0)
-    and @allowance.covers(@ledger.waiting.size)
-  claim every first, outlier in @ledger.outliers {
-    length = @ledger.observed - @ledger.waiting.size - outlier.position
-    11 * (@ledger.outliers.size - first) <= length + @allowance.full - @allowance.left
-  }
+  // A burst is too short to confirm two changes.
+  claim if @screen.rule is some(rule) { rule.longest_burst < @tracker.confirmer.period }
 
   // The caller is told positions, where the confirmer has indexes.
   claim @tracker.is_last_change(@last_change)
@@ -125,8 +96,8 @@ pub fn Detector.new(
       and result.tracker.beliefs.capacity == max_hypotheses
       and result.tracker.confirmer.min_support == min_support
       and result.tracker.confirmer.period == confirmation_period
-      and identical(result.set_aside, outliers)
-      and result.allowance.left == result.allowance.full
+      and identical(result.screen.rule, outliers)
+      and result.screen.allowance.left == result.screen.allowance.full
   }
 
   gap = ExpectedGap.of(expected_gap)
@@ -156,10 +127,8 @@ pub fn Detector.new(
   }
 
   Detector {
+    screen: Screen.new(outliers),
     tracker: Tracker.new(Beliefs.new(model, gap, capacity), Confirmer.new(support, period)),
-    set_aside: outliers,
-    ledger: Ledger.new(),
-    allowance: Allowance.new(outliers?.longest_burst else 0),
   }
 }
 
@@ -167,47 +136,32 @@ pub fn Detector.new(
 pub fn Detector.observe(edit self, value: M.Value) -> ignorable Update<M.Value> fails InvalidValue {
   claim fails == not M.accepts(value)
   claim if fails { identical(self, old self) }
-  claim @tracker.has_settings_of(old @tracker) and identical(@set_aside, old @set_aside)
-  claim @tracker.beliefs.was_cut == old @tracker.beliefs.was_cut
+  claim @tracker.has_settings_of(old @tracker)
+    and @tracker.beliefs.was_cut == old @tracker.beliefs.was_cut
 
-  spec is_wild = old @set_aside is some(rule) and (old self).is_wild(value, rule.limit)
-  spec is_allowed = 10 * (old @waiting().size + 1) <= old @allowance.left
-  spec has_room =
-    is_allowed and old @set_aside is some(rule) and old @waiting().size < rule.longest_burst
   spec latest = Observation { position: old @observed(), value }
+  spec is_wild = (old self).is_wild(value)
 
-  // A value that isn't wild is taken in, and makes outliers of those that waited.
+  // The value is taken in or waits, and so do those that were waiting, by the screen's rules.
+  claim if succeeds { @screen.has_judged(old @screen, latest, is_wild) }
+
+  // One that isn't wild takes the tracker a single step on.
   claim if succeeds and not is_wild {
     @tracker.is_one_step_from(old @tracker, latest, result.discarded)
       and identical(@total_discarded, old @total_discarded + result.discarded)
-      and identical(result.outliers, old @ledger.waiting)
-      and @waiting().is_empty()
-      and @allowance.left
-        == min(old @allowance.left - 10 * result.outliers.size + 1, @allowance.full)
   }
 
-  // A wild one waits if there's room, and that's all.
-  claim if succeeds and is_wild and has_room {
-    identical(@ledger.waiting, old @ledger.waiting + [latest])
-      and identical(@ledger.taken, old @ledger.taken)
-      and identical(self, Detector { ..old self, ledger: @ledger })
+  // One that waits changes nothing else.
+  claim if succeeds and is_wild and (old @screen).has_room() {
+    identical(self, Detector { ..old self, screen: @screen })
       and result.change is none
       and result.discarded == 0.0
-      and result.outliers.is_empty()
   }
 
-  // Otherwise the whole burst is taken in, in order.
-  claim if succeeds and is_wild and not has_room {
-    identical(@ledger.taken, old @ledger.taken + old @ledger.waiting + [latest])
-      and result.outliers.is_empty()
-      and @waiting().is_empty()
-      and @allowance.left == if is_allowed { old @allowance.left } else { 0 }
-  }
-
-  // Whichever it is, the caller hears of each outlier and each change, once.
+  // The caller hears of each outlier and each change, once.
   claim if succeeds {
     @observed() == old @observed() + 1
-      and identical(@ledger.outliers, old @ledger.outliers + result.outliers)
+      and identical(@screen.ledger.outliers, old @screen.ledger.outliers + result.outliers)
       and @tracker.announces(old @tracker, result.change)
       and identical(@last_change, result.change else old @last_change)
   }
@@ -219,7 +173,9 @@ pub fn Detector.observe(edit self, value: M.Value) -> ignorable Update<M.Value> 
 
   // Until there's an outlier, and so always with the setting off, positions are the same as
   // indexes.
-  claim if @ledger.outlier_count == 0 { @tracker.has_positions_equal_to_indexes(@last_change) }
+  claim if @screen.ledger.outlier_count == 0 {
+    @tracker.has_positions_equal_to_indexes(@last_change)
+  }
 
   // Nothing is announced while the values are all the same, from the first or the last change on.
   claim if succeeds and result.change is not none {
@@ -238,29 +194,24 @@ pub fn Detector.observe(edit self, value: M.Value) -> ignorable Update<M.Value> 
 
   if not M.accepts(value) { fail InvalidValue { position: @observed() } }
 
-  update = if @set_aside is some(rule) and @is_wild(value, rule.limit) {
-    @ledger.hold(value)
-    if not @allowance.covers(@ledger.waiting.size) {
-      @allowance.exhaust()
-    } else if @ledger.waiting.size <= rule.longest_burst {
-      return Update {}
+  update = match @screen.judge(value, @is_wild(value)) {
+    :ordinary(next, outliers) => Update {
+      ..@tracker.take_in(next, edit @total_discarded),
+      outliers,
     }
-
-    @tracker.take_in_burst(@ledger.admit_waiting(), edit @total_discarded)
-  } else {
-    outliers = @ledger.reject_waiting()
-    @allowance.spend(outliers.size)
-    @allowance.give_back_a_tenth()
-    Update { ..@tracker.take_in(@ledger.admit(value), edit @total_discarded), outliers }
+    :waits => Update {}
+    :burst(values) => @tracker.take_in_burst(values, edit @total_discarded)
   }
 
   if update.change is some(change) { @last_change = change }
   update
 }
 
-fn Detector.is_wild(self, value: M.Value, limit: F64) -> Bool {
-  @predict_if_unchanged() is some(expected)
-    and @tracker.beliefs.model.is_wild(value, expected, limit)
+// No value is wild with the setting off, and the first never is.
+fn Detector.is_wild(self, value: M.Value) -> Bool {
+  @screen.rule is some(rule)
+    and @predict_if_unchanged() is some(expected)
+    and @tracker.beliefs.model.is_wild(value, expected, rule.limit)
 }
 
 // Prunes the hypotheses whose starts are before the position, rescales the rest, and returns the
@@ -288,8 +239,8 @@ pub fn Detector.prune_before(edit self, position: Int) -> ignorable F64 fails In
   }
 
   // It isn't an observation.
-  claim @tracker.has_only_lost_starts(old @tracker) and identical(@set_aside, old @set_aside)
-  claim identical(@ledger, old @ledger) and identical(@last_change, old @last_change)
+  claim @tracker.has_only_lost_starts(old @tracker)
+  claim identical(@screen, old @screen) and identical(@last_change, old @last_change)
 
   if not (0 <= position < @observed()) {
     fail InvalidSetting {
@@ -308,14 +259,14 @@ pub fn Detector.prune_before(edit self, position: Int) -> ignorable F64 fails In
 pub fn Detector.observed(self) -> Size {
   claim result == @tracker.beliefs.history.size + @outlier_count() + @waiting().size
 
-  @ledger.observed
+  @screen.ledger.observed
 }
 
 // Returns the wild values that are neither outliers nor taken in yet, in order.
-pub fn Detector.waiting(self) -> [Observation<M.Value>] { @ledger.waiting }
+pub fn Detector.waiting(self) -> [Observation<M.Value>] { @screen.ledger.waiting }
 
 // Returns how many outliers there have been in all.
-pub fn Detector.outlier_count(self) -> Size { @ledger.outlier_count }
+pub fn Detector.outlier_count(self) -> Size { @screen.ledger.outlier_count }
 
 // Returns every hypothesis, the earliest start first.
 pub fn Detector.hypotheses(self) -> [Hypothesis<M.Summary>] {

@@ -48,7 +48,7 @@ pub fn Ledger.admit(edit self, value: Value) -> Observation<Value> {
 }
 
 // Records that the next value waits.
-pub fn Ledger.hold(edit self, value: Value) {
+pub fn Ledger.add_waiting(edit self, value: Value) {
   proved require @observed > 0
 
   @waiting.push(Observation { position: @observed, value })

@@ -1,7 +1,7 @@
 fn with_two_waiting() -> Ledger<Int> {
   var ledger = Ledger<Int>.new()
   expect ledger.admit(10).position == 0
-  for value in [11, 12] { ledger.hold(value) }
+  for value in [11, 12] { ledger.add_waiting(value) }
   expect ledger.observed == 3
   ledger
 }

@@ -90,7 +90,7 @@ pub fn Detector.new(
   claim if succeeds {
     result.observed() == 0
       and result.total_discarded == 0.0
-      and not result.tracker.beliefs.was_cut
+      and not result.tracker.beliefs.was_pruned_on_request
       and identical(result.tracker.beliefs.model, model)
       and result.tracker.beliefs.expected_gap == expected_gap
       and result.tracker.beliefs.capacity == max_hypotheses
@@ -137,7 +137,7 @@ pub fn Detector.observe(edit self, value: M.Value) -> ignorable Update<M.Value> 
   claim fails == not M.accepts(value)
   claim if fails { identical(self, old self) }
   claim @tracker.has_settings_of(old @tracker)
-    and @tracker.beliefs.was_cut == old @tracker.beliefs.was_cut
+    and @tracker.beliefs.was_pruned_on_request == old @tracker.beliefs.was_pruned_on_request
 
   spec latest = Observation { position: old @observed(), value }
   spec is_wild = (old self).is_wild(value)
@@ -179,7 +179,7 @@ pub fn Detector.observe(edit self, value: M.Value) -> ignorable Update<M.Value> 
 
   // Nothing is announced while the values are all the same, from the first or the last change on.
   claim if succeeds and result.change is not none {
-    @tracker.varies_after(old @tracker.evidence.known.start_index)
+    @tracker.varies_after(old @tracker.evidence.since_start.start_index)
   }
 
   // Once a request has removed anything, that's from where the last change began to hold.
@@ -188,7 +188,7 @@ pub fn Detector.observe(edit self, value: M.Value) -> ignorable Update<M.Value> 
   }
 
   // Whatever requests have removed, one step from one value to another isn't announced twice.
-  claim if succeeds and result.change is not none and old @tracker.beliefs.was_cut {
+  claim if succeeds and result.change is not none and old @tracker.beliefs.was_pruned_on_request {
     old @last_change is none or @tracker.varies_twice()
   }
 
@@ -221,7 +221,7 @@ pub fn Detector.prune_before(edit self, position: Int) -> ignorable F64 fails In
   claim succeeds == (0 <= position < old @observed())
   claim if fails { identical(self, old self) }
   claim if succeeds {
-    beliefs.is_cut_at(old @hypotheses(), @hypotheses(), position, result)
+    beliefs.obeys_request(old @hypotheses(), @hypotheses(), position, result)
       and identical(@total_discarded, old @total_discarded + result)
   }
 

@@ -45,22 +45,22 @@ pub type Beliefs<M: Model> {
   // Every value taken in so far. Only proofs see this, so it takes no memory.
   pub readonly history: ProofOnly<List<M.Value>> = proof_only([]),
 
-  // Whether `prune_before` has ever removed a hypothesis.
-  pub readonly was_cut: Bool = false,
+  // Whether a request to prune has ever removed a hypothesis. Only proofs see this too.
+  pub readonly was_pruned_on_request: ProofOnly<Bool> = proof_only(false),
 }
   claim @history.size == @taken
   claim min(@taken, 1) <= @hypotheses.size <= min(@taken, @capacity)
-  claim @was_cut or @hypotheses.size == min(@taken, @capacity)
+  claim if @was_pruned_on_request { @taken > 0 } else { @hypotheses.size == min(@taken, @capacity) }
   claim every i in 0..@hypotheses.size, j in 0..i { @hypotheses[j].start < @hypotheses[i].start }
   claim is_in_order(@hypotheses)
   claim every each in @hypotheses {
     each.index < @taken and M.summarizes(each.summary, @history[each.index..])
   }
 
-  // Pruning never leaves a regime with no hypothesis of about its length. But a cut can leave a
+  // Pruning never leaves a regime with no hypothesis of about its length. But a request can leave a
   // hole after the oldest, by sparing it.
   claim if has_room_to_cover(@capacity, @taken) {
-    covers_every_length(@hypotheses, Int(@was_cut), @taken)
+    covers_every_length(@hypotheses, Int(@was_pruned_on_request), @taken)
   }
 
 pub fn Beliefs.new(take model: M, expected_gap: ExpectedGap, capacity: Capacity) -> Beliefs<M> {
@@ -88,7 +88,8 @@ pub fn Beliefs.observe(edit self, value: M.Value, position: Size, log_likelihood
 
   spec unpruned = (old self).reweighed(value, position, log_likelihoods)
 
-  claim identical(@history, old @history + [value]) and @was_cut == old @was_cut
+  claim identical(@history, old @history + [value])
+    and @was_pruned_on_request == old @was_pruned_on_request
   claim @hypotheses.size == min(unpruned.size, @capacity)
   claim keeps_the_best(unpruned, @hypotheses)
   claim drops_only_the_least_useful(unpruned, @hypotheses)
@@ -105,21 +106,22 @@ pub fn Beliefs.observe(edit self, value: M.Value, position: Size, log_likelihood
   discarded
 }
 
-// Drops the hypotheses that start before the position, apart from the most probable of all, and
-// returns the probability that they had.
+// Carries out a request to prune. It drops the hypotheses that start before the position, apart
+// from the most probable of all, and returns the probability that they had.
 pub fn Beliefs.prune_before(edit self, position: Size) -> F64 {
   proved require @taken > 0
 
-  claim is_cut_at(old @hypotheses, @hypotheses, position, result)
+  claim obeys_request(old @hypotheses, @hypotheses, position, result)
   claim if @hypotheses.size == old @hypotheses.size { identical(self, old self) and result == 0.0 }
-  claim @was_cut == (old @was_cut or @hypotheses.size < old @hypotheses.size)
+  claim @was_pruned_on_request
+    == (old @was_pruned_on_request or @hypotheses.size < old @hypotheses.size)
 
   best = most_probable(@hypotheses)
-  cut = @hypotheses.partition_point(each => each.start < position)
-  var dropped = copy @hypotheses[..cut], kept = copy @hypotheses[cut..]
-  if best < cut { kept.insert(0, dropped.remove(best)) }
+  early_count = @hypotheses.partition_point(each => each.start < position)
+  var dropped = copy @hypotheses[..early_count], kept = copy @hypotheses[early_count..]
+  if best < early_count { kept.insert(0, dropped.remove(best)) }
   prove identical(dropped, too_early(@hypotheses, position, @hypotheses[best].start)) by {
-    too_early_come_first(@hypotheses, position, cut, best, @hypotheses.size)
+    too_early_come_first(@hypotheses, position, early_count, best, @hypotheses.size)
   }
 
   prove every at in 0..@hypotheses.size {
@@ -138,7 +140,7 @@ pub fn Beliefs.prune_before(edit self, position: Size) -> F64 {
     too_early(@hypotheses, position, @hypotheses[best].start).sum(each => each.probability()),
   )
   @hypotheses = kept
-  @was_cut = true
+  @was_pruned_on_request = proof_only(true)
   dropped.sum(each => each.probability())
 }
 
@@ -248,7 +250,7 @@ pub spec fn reports_the_loss<Summary: Owned + Copy>(
 
 // Just the most probable hypothesis and those from the position on are still there, and the total
 // probability of the others is reported.
-pub spec fn is_cut_at<Summary: Owned + Copy>(
+pub spec fn obeys_request<Summary: Owned + Copy>(
   before: [Hypothesis<Summary>],
   after: [Hypothesis<Summary>],
   position: Int,
@@ -293,22 +295,22 @@ spec fn too_early<Summary: Owned + Copy>(
   hypotheses.filter(each => is_too_early(each.start, position, spared))
 }
 
-// Of the first `end` hypotheses, those that are too early are the ones before `cut`, less `best`.
+// Of the first `end` hypotheses, those that are too early are the first `early_count`, less `best`.
 proof fn too_early_come_first<Summary: Owned + Copy>(
   hypotheses: [Hypothesis<Summary>],
   position: Int,
-  cut: Int,
+  early_count: Int,
   best: Int,
   end: Int,
 ) {
-  require 0 <= best < hypotheses.size, 0 <= cut, 0 <= end <= hypotheses.size
+  require 0 <= best < hypotheses.size, 0 <= early_count, 0 <= end <= hypotheses.size
   require every at, each in hypotheses {
-    is_too_early(each.start, position, hypotheses[best].start) == (at < cut and at != best)
+    is_too_early(each.start, position, hypotheses[best].start) == (at < early_count and at != best)
   }
 
   decreases end
 
-  spec early = hypotheses[..min(cut, end)]
+  spec early = hypotheses[..min(early_count, end)]
 
   claim identical(
     too_early(hypotheses[..end], position, hypotheses[best].start),
@@ -316,7 +318,7 @@ proof fn too_early_come_first<Summary: Owned + Copy>(
   )
 
   if end > 0 {
-    too_early_come_first(hypotheses, position, cut, best, end - 1)
+    too_early_come_first(hypotheses, position, early_count, best, end - 1)
   }
 }
 

@@ -2,12 +2,13 @@
 // this owes nothing to the expected gap.
 //
 // No change means that the regime that was last announced goes on, or else the first. It needs a
-// summary of its own, since its hypothesis grows improbable with age alone, and may be pruned.
+// summary of its own, since its hypothesis grows improbable with age alone, and may be pruned. A
+// start's *ratio* is how many times more likely it has made its values than that regime has.
 //
 // A request to prune can lose a change's true start, so that an earlier one is announced. That
 // regime mixes values from both sides of the change, and any later start would seem to beat it. So
-// once a request has removed anything, a start also has to beat just the values since that change
-// began to hold. A request can come at any time, so the evidence is always kept both ways.
+// a start has a *second ratio*, against just the values since that change began to hold. It's only
+// needed once a request has removed a start. That can be at any time, so both are always kept.
 
 import ./beliefs { Hypothesis }
 import ./run { Run }
@@ -17,16 +18,17 @@ import ../models/model { Model }
 // many false alarms, and a real change is only confirmed a value or two sooner.
 const log_of_enough = (100.0).ln()
 
-// These are the logs of how many times more likely a start has made its values than each kind of no
-// change has. They only count the values since the last announcement.
-pub data Tally { start_index: Size, against_known: F64 = 0.0, against_sure: F64 = 0.0 }
+// One start's two ratios, as logs. They only count the values since the last announcement.
+pub data Tally { start_index: Size, log_ratio: F64 = 0.0, log_second_ratio: F64 = 0.0 }
 
 pub type Evidence<M: Model> {
-  // The regime that would be going on, from its announced start.
-  pub readonly known: Run<M>,
+  // What the two ratios are against: the values since the last change's announced start, and those
+  // since it had support, by when it had surely begun. Before any change, each has all the values.
+  pub readonly since_start: Run<M>,
+  pub readonly since_support: Run<M>,
 
-  // The same from the last start in its change's range, by when it had surely begun.
-  pub readonly sure: Run<M>,
+  // Whether a request to prune has ever removed a start.
+  pub readonly needs_second_ratio: Bool = false,
 
   // The latest value, and the last index whose value differed from the one before, or 0.
   pub readonly latest: M.Value? = none,
@@ -36,23 +38,27 @@ pub type Evidence<M: Model> {
   pub readonly tallies: List<Tally> = [],
 }
 
-pub fn Evidence.new() -> Evidence<M> { Evidence { known: Run.new(0, 0), sure: Run.new(0, 0) } }
+pub fn Evidence.new() -> Evidence<M> {
+  Evidence { since_start: Run.new(0, 0), since_support: Run.new(0, 0) }
+}
 
 // Starts afresh, against the regime that has just been announced.
 pub fn Evidence.after_change(
   self,
-  take known: Run<M>,
-  take sure: Run<M>,
+  take since_start: Run<M>,
+  take since_support: Run<M>,
   hypotheses: [Hypothesis<M.Summary>],
 ) -> Evidence<M> {
   claim result.is_for(hypotheses)
-  claim identical(result.known, old known) and identical(result.sure, old sure)
+  claim identical(result.since_start, old since_start)
+    and identical(result.since_support, old since_support)
   claim identical(result.latest, @latest) and result.varied_index == @varied_index
+  claim result.needs_second_ratio == @needs_second_ratio
 
   Evidence {
     ..self,
-    known,
-    sure,
+    since_start,
+    since_support,
     tallies: hypotheses.map(each => Tally { start_index: each.index }),
   }
 }
@@ -68,20 +74,21 @@ pub fn Evidence.extended(
   kept: [Hypothesis<M.Summary>],
 ) -> Evidence<M> {
   claim if (old self).lacks_one_at_most(index, kept) { result.is_for(kept) }
-  claim result.known.follows((old self).known, value)
-    and result.sure.follows((old self).sure, value)
+  claim result.since_start.follows((old self).since_start, value)
+    and result.since_support.follows((old self).since_support, value)
+  claim result.needs_second_ratio == (old self).needs_second_ratio
   claim identical(result.latest, some(value))
   claim result.varied_index
     == if (old self).is_repeat(value) { (old self).varied_index } else { index }
 
-  if_known = model.log_likelihood(@known.summary, value)
-  if_sure = model.log_likelihood(@sure.summary, value)
+  given_start = model.log_likelihood(@since_start.summary, value)
+  given_support = model.log_likelihood(@since_support.summary, value)
   varied_index = if @is_repeat(value) { @varied_index } else { index }
   var tallies = take @tallies
   tallies.push(Tally { start_index: index })
   for at, edit tally in tallies {
-    tally.against_known += log_likelihoods[at] - if_known
-    tally.against_sure += log_likelihoods[at] - if_sure
+    tally.log_ratio += log_likelihoods[at] - given_start
+    tally.log_second_ratio += log_likelihoods[at] - given_support
   }
 
   if tallies.size > kept.size {
@@ -91,16 +98,17 @@ pub fn Evidence.extended(
   }
 
   Evidence {
-    known: @known.extended(value),
-    sure: @sure.extended(value),
+    since_start: @since_start.extended(value),
+    since_support: @since_support.extended(value),
+    needs_second_ratio: @needs_second_ratio,
     latest: value,
     varied_index,
     tallies,
   }
 }
 
-// Drops the tallies of the starts that were pruned on request. `kept` is what that left.
-pub fn Evidence.keep_only(edit self, kept: [Hypothesis<M.Summary>]) {
+// Drops the tallies of the starts that a request pruned. `kept` is what it left.
+pub fn Evidence.follow_request(edit self, kept: [Hypothesis<M.Summary>]) {
   proved require every i in 0..@tallies.size, j in 0..i {
     @tallies[j].start_index < @tallies[i].start_index
   }
@@ -111,15 +119,19 @@ pub fn Evidence.keep_only(edit self, kept: [Hypothesis<M.Summary>]) {
 
   claim @is_for(kept) and @is_part_of(old self)
 
+  if kept.size < @tallies.size { @needs_second_ratio = true }
   @tallies =
     kept.map(each => @tallies[@tallies.partition_point(tally => tally.start_index < each.index)])
 }
 
-// Nothing has changed since `before`, except that some tallies may be gone.
+// Nothing has changed since `before`, except that some tallies may be gone. If any is, the second
+// ratio is now needed.
 pub spec fn Evidence.is_part_of(self, before: Evidence<M>) -> Bool {
-  identical(self, Evidence { ..before, tallies: @tallies }) and every tally in @tallies {
-    any earlier in before.tallies { identical(tally, earlier) }
-  }
+  needs_second_ratio = before.needs_second_ratio or @tallies.size < before.tallies.size
+  identical(self, Evidence { ..before, tallies: @tallies, needs_second_ratio })
+    and every tally in @tallies {
+      any earlier in before.tallies { identical(tally, earlier) }
+    }
 }
 
 fn Evidence.is_repeat(self, value: M.Value) -> Bool {
@@ -141,10 +153,15 @@ spec fn Evidence.lacks_one_at_most(self, index: Int, kept: [Hypothesis<M.Summary
   }
 }
 
-// Says whether the values clearly favor the start of the hypothesis at this place. Values that
-// are all the same can't, but rounding in huge log likelihoods can make a ratio say that they do.
-pub fn Evidence.favors(self, at: Size, was_cut: Bool) -> Bool {
-  beats_known = @varied_index > @known.start_index and @tallies[at].against_known >= log_of_enough
-  beats_sure = @varied_index > @sure.start_index and @tallies[at].against_sure >= log_of_enough
-  beats_known and (beats_sure or not was_cut)
+// Says whether the values clearly favor the start of the hypothesis at this place.
+pub fn Evidence.favors(self, at: Size) -> Bool {
+  tally = @tallies[at]
+  @beats(@since_start, tally.log_ratio)
+    and (not @needs_second_ratio or @beats(@since_support, tally.log_second_ratio))
+}
+
+// Says whether a ratio against this run is enough. Values that are all the same can't show a
+// change, but rounding in huge log likelihoods can make a ratio say that they do.
+fn Evidence.beats(self, run: Run<M>, log_ratio: F64) -> Bool {
+  @varied_index > run.start_index and log_ratio >= log_of_enough
 }

@@ -28,24 +28,28 @@ pub type Tracker<M: Model> {
     is_at(@taken, run.start_index, run.start_position) and run.is_end_of(@beliefs.history)
   }
   claim if @taken.is_empty() {
-    @evidence.sure.start_position == 0
+    @evidence.since_support.start_position == 0
   } else {
-    is_at(@taken, @evidence.sure.start_index, @evidence.sure.start_position)
+    is_at(@taken, @evidence.since_support.start_index, @evidence.since_support.start_position)
   }
 
   // Evidence is credited to the right starts, and weighed against the regime that was last
   // announced.
   claim @evidence.is_for(@beliefs.hypotheses)
-  claim @evidence.known.start_index == (@confirmer.announced.last()?.start_index else 0)
-  claim @evidence.sure.start_index == (@confirmer.announced.last()?.supported_index else 0)
-  claim @evidence.known.is_end_of(@beliefs.history) and @evidence.sure.is_end_of(@beliefs.history)
+  claim @evidence.since_start.start_index == (@confirmer.announced.last()?.start_index else 0)
+  claim @evidence.since_support.start_index == (@confirmer.announced.last()?.supported_index else 0)
+  claim @evidence.since_start.is_end_of(@beliefs.history)
+    and @evidence.since_support.is_end_of(@beliefs.history)
   claim identical(@evidence.latest, @beliefs.history.last())
   claim @evidence.varied_index == 0 or varies_at<M>(@beliefs.history, @evidence.varied_index)
+
+  // A change needs the second ratio just when a request has removed something.
+  claim @evidence.needs_second_ratio == @beliefs.was_pruned_on_request
 
   // The values had varied by the time that a change began to hold.
   claim if @confirmer.pending is some(run) { varies_by<M>(@beliefs.history, run.start_index) }
   claim @confirmer.announced.is_empty()
-    or varies_by<M>(@beliefs.history, @evidence.sure.start_index)
+    or varies_by<M>(@beliefs.history, @evidence.since_support.start_index)
 
 pub fn Tracker.new(take beliefs: Beliefs<M>, take confirmer: Confirmer<M>) -> Tracker<M> {
   proved require beliefs.taken == 0 and confirmer.taken == 0
@@ -62,7 +66,8 @@ pub fn Tracker.take_in(
   proved require @can_take(next.position)
 
   claim @has_settings_of(old self) and @announces(old self, result.change)
-  claim @beliefs.was_cut == old @beliefs.was_cut and result.outliers.is_empty()
+  claim @evidence.needs_second_ratio == old @evidence.needs_second_ratio
+  claim result.outliers.is_empty()
   claim @is_one_step_from(old self, next, result.discarded)
   claim identical(total_discarded, old total_discarded + result.discarded)
   claim if result.change is not none { @varies_after((old self).unchanged_since()) }
@@ -83,19 +88,19 @@ pub fn Tracker.take_in(
   @evidence =
     @evidence.extended(@beliefs.model, next.value, index, log_likelihoods, @beliefs.hypotheses)
 
-  (confirmed, sure) = @confirmer.observe(guesses(@beliefs, @evidence), next)
+  (confirmed, since_support) = @confirmer.observe(guesses(@beliefs, @evidence), next)
     else return Update { discarded }
 
-  known = Run.announced(confirmed.start_index, @beliefs)
+  since_start = Run.announced(confirmed.start_index, @beliefs)
   change = Change {
-    start: known.start_position,
+    start: since_start.start_position,
     support: confirmed.support,
-    earliest_start: @evidence.sure.start_position + 1,
-    supported_since: sure.start_position,
+    earliest_start: @evidence.since_support.start_position + 1,
+    supported_since: since_support.start_position,
     confirmed_at: next.position,
   }
 
-  @evidence = @evidence.after_change(known, sure, @beliefs.hypotheses)
+  @evidence = @evidence.after_change(since_start, since_support, @beliefs.hypotheses)
   Update { change, discarded }
 }
 
@@ -110,7 +115,8 @@ pub fn Tracker.take_in_burst(
   proved require every at, each in burst { each.position == burst[0].position + at }
 
   claim @has_settings_of(old self) and @announces(old self, result.change)
-  claim @beliefs.was_cut == old @beliefs.was_cut and result.outliers.is_empty()
+  claim @evidence.needs_second_ratio == old @evidence.needs_second_ratio
+  claim result.outliers.is_empty()
   claim identical(@taken, old @taken + burst)
   claim if result.change is not none { @varies_after((old self).unchanged_since()) }
 
@@ -137,7 +143,7 @@ pub fn Tracker.take_in_burst(
 pub fn Tracker.prune_before(edit self, position: Size) -> F64 {
   proved require @beliefs.taken > 0
 
-  claim beliefs.is_cut_at(old @beliefs.hypotheses, @beliefs.hypotheses, position, result)
+  claim beliefs.obeys_request(old @beliefs.hypotheses, @beliefs.hypotheses, position, result)
   claim if @beliefs.hypotheses.size == old @beliefs.hypotheses.size {
     result == 0.0 and identical(@beliefs, old @beliefs)
   }
@@ -145,7 +151,7 @@ pub fn Tracker.prune_before(edit self, position: Size) -> F64 {
   claim @has_only_lost_starts(old self)
 
   discarded = @beliefs.prune_before(position)
-  @evidence.keep_only(@beliefs.hypotheses)
+  @evidence.follow_request(@beliefs.hypotheses)
   discarded
 }
 
@@ -154,13 +160,13 @@ fn guesses<M: Model>(beliefs: Beliefs<M>, evidence: Evidence<M>) -> List<Guess> 
   claim every at, each in beliefs.hypotheses {
     result[at].start_index == each.index
       and identical(result[at].probability, each.probability())
-      and result[at].has_evidence == evidence.favors(at, beliefs.was_cut)
+      and result[at].has_evidence == evidence.favors(at)
   }
 
   List.filled_by(beliefs.hypotheses.size, at => Guess {
     start_index: beliefs.hypotheses[at].index,
     probability: beliefs.hypotheses[at].probability(),
-    has_evidence: evidence.favors(at, beliefs.was_cut),
+    has_evidence: evidence.favors(at),
   })
 }
 
@@ -203,15 +209,12 @@ pub spec fn Tracker.is_one_step_from(
     and identical(@confirmer.history, before.confirmer.history + [guesses(@beliefs, weighed)])
 }
 
-// No value has been taken in since `before`, and each remaining start keeps both of its ratios. A
-// change only comes to need the second if some start is gone.
+// No value has been taken in since `before`, and each remaining start keeps both of its ratios.
 pub spec fn Tracker.has_only_lost_starts(self, before: Tracker<M>) -> Bool {
-  is_any_gone = @beliefs.hypotheses.size < before.beliefs.hypotheses.size
   @has_settings_of(before)
     and identical(@taken, before.taken)
     and identical(@confirmer, before.confirmer)
     and @evidence.is_part_of(before.evidence)
-    and @beliefs.was_cut == (before.beliefs.was_cut or is_any_gone)
 }
 
 // This is all that the confirmer has announced since `before`. Its range opens just after the last.
@@ -220,7 +223,8 @@ pub spec fn Tracker.announces(self, before: Tracker<M>, change: Change?) -> Bool
   @confirmer.announced.size == count + Int(change is not none)
     and identical(@confirmer.announced[..count], before.confirmer.announced)
     and if change is some(next) {
-      @is_last_change(change) and next.earliest_start == before.evidence.sure.start_position + 1
+      @is_last_change(change)
+        and next.earliest_start == before.evidence.since_support.start_position + 1
     }
 }
 
@@ -253,7 +257,11 @@ spec fn is_at<Value: Plain>(taken: [Observation<Value>], index: Int, position: I
 
 // Returns the index where the shortest run that a change has to beat begins.
 pub spec fn Tracker.unchanged_since(self) -> Int {
-  if @beliefs.was_cut { @evidence.sure.start_index } else { @evidence.known.start_index }
+  if @evidence.needs_second_ratio {
+    @evidence.since_support.start_index
+  } else {
+    @evidence.since_start.start_index
+  }
 }
 
 pub spec fn Tracker.varies_after(self, index: Int) -> Bool {

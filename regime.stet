@@ -140,7 +140,9 @@ pub fn Detector.observe(edit self, value: M.Value) -> ignorable Update<M.Value> 
     and @tracker.beliefs.was_pruned_on_request == old @tracker.beliefs.was_pruned_on_request
 
   spec latest = Observation { position: old @observed(), value }
-  spec is_wild = (old self).is_wild(value)
+  spec is_wild = old @screen.rule is some(rule)
+    and (old self).predict_if_unchanged() is some(expected)
+    and (old @tracker.beliefs.model).is_wild(value, expected, rule.limit)
 
   // The value is taken in or waits, and so do those that were waiting, by the screen's rules.
   claim if succeeds { @screen.has_judged(old @screen, latest, is_wild) }

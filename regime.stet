@@ -180,10 +180,6 @@ pub fn Detector.observe(edit self, value: M.Value) -> ignorable Update<M.Value> 
   }
 
   // Nothing is announced while the values are all the same, from the first or the last change on.
-  claim if succeeds and result.change is not none {
-    @tracker.varies_after(old @tracker.evidence.since_start.start_index)
-  }
-
   // Once a request has removed anything, that's from where the last change began to hold.
   claim if succeeds and result.change is not none {
     @tracker.varies_after((old @tracker).unchanged_since())

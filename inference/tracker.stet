@@ -257,6 +257,9 @@ spec fn is_at<Value: Plain>(taken: [Observation<Value>], index: Int, position: I
 
 // Returns the index where the shortest run that a change has to beat begins.
 pub spec fn Tracker.unchanged_since(self) -> Int {
+  // Values that vary within that run also vary since the last announced start.
+  claim result >= @evidence.since_start.start_index
+
   if @evidence.needs_second_ratio {
     @evidence.since_support.start_index
   } else {

@@ -333,6 +333,8 @@ pub fn Detector.chance_lasted(self, length: Size) -> F64 {
 
   var lasted = 0.0, total = 0.0
   for at, each in @hypotheses() {
+    // A sum of floats depends on its order. These say that each one so far is rounded just as the
+    // claim's is, which the prover doesn't find by itself.
     invariant identical(total, mass_through(@hypotheses()[..at], @observed()))
     invariant identical(lasted, mass_through(@hypotheses()[..at], @observed() - length))
 

@@ -120,25 +120,23 @@ pub fn Beliefs.prune_before(edit self, position: Size) -> F64 {
   early_count = @hypotheses.partition_point(each => each.start < position)
   var dropped = copy @hypotheses[..early_count], kept = copy @hypotheses[early_count..]
   if best < early_count { kept.insert(0, dropped.remove(best)) }
+
+  // The claim filters the whole list, so it takes a lemma to match that with a slice of it.
   prove identical(dropped, too_early(@hypotheses, position, @hypotheses[best].start)) by {
     too_early_come_first(@hypotheses, position, early_count, best, @hypotheses.size)
   }
-
-  prove every at in 0..@hypotheses.size {
-    if is_most_probable(@hypotheses, at) { at == best }
-  }
-
-  prove keeps_just(@hypotheses, kept, position, @hypotheses[best].start)
 
   // Rescaling would round the probabilities again.
   if dropped.is_empty() { return 0.0 }
 
   normalize(edit kept)
-  prove keeps_just(@hypotheses, kept, position, @hypotheses[best].start)
+
+  // Equal lists have equal sums, but without this step the search runs out before it finds that.
   prove identical(
     dropped.sum(each => each.probability()),
     too_early(@hypotheses, position, @hypotheses[best].start).sum(each => each.probability()),
   )
+
   @hypotheses = kept
   @was_pruned_on_request = proof_only(true)
   dropped.sum(each => each.probability())

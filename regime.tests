@@ -1,3 +1,5 @@
+import ./tests/support/helpers { after }
+
 test "a new detector has no hypotheses, and the first value certainly begins a regime" {
   var detector = Detector.new(Outcomes(), 100.0)
   expect detector.most_likely() is none
@@ -40,14 +42,8 @@ test "a negative count is refused, and changes nothing" {
   expect state(detector) == state(before)
 }
 
-fn after(values: [Bool], max_hypotheses: Int) -> Detector<Outcomes> {
-  var detector = Detector.new(Outcomes(), 10.0, max_hypotheses)
-  for value in values { detector.observe(value) }
-  detector
-}
-
 test "likely starts are the most probable ones, in order" (values: List<Bool>) {
-  detector = after(values, 8)
+  detector = after(Detector.new(Outcomes(), 10.0, 8), values)
   count = each(0, 1, 3, 100)
   likely = detector.likely_starts(count)
   ranked = detector.hypotheses().map(each => each.log_probability).sorted().reversed()
@@ -57,7 +53,7 @@ test "likely starts are the most probable ones, in order" (values: List<Bool>) {
 }
 
 test "the chance of a length adds up the hypotheses that are that long" (values: List<Bool>) {
-  detector = after(values, 8)
+  detector = after(Detector.new(Outcomes(), 10.0, 8), values)
   expect detector.chance_lasted(0) == 1.0
   for length in 1..=values.size + 1 {
     long_enough = detector.hypotheses().filter(each => each.summary.size >= length)
@@ -67,7 +63,7 @@ test "the chance of a length adds up the hypotheses that are that long" (values:
 }
 
 test "the relevant past is the longest that's likely enough" (values: List<Bool>) {
-  detector = after(values, each(1, 8, 200))
+  detector = after(Detector.new(Outcomes(), 10.0, each(1, 8, 200)), values)
   confidence = each(1e-9, 0.5, 0.9, 1.0)
   length = detector.relevant_past(confidence)
   expect detector.chance_lasted(length) >= confidence

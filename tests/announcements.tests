@@ -3,7 +3,7 @@
 
 import random
 import regime { Change, Detector, Outcomes }
-import ./schedule { Requests, due }
+import ./support/schedule { Requests, due }
 
 // The chance that one regime has just these outcomes, if every chance of a yes is equally likely.
 fn chance_of(run: [Bool]) -> F64 {

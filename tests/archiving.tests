@@ -1,24 +1,10 @@
 // Worked examples of pruning old starts on request.
 
-import regime { Change, Counts, Detector, InvalidSetting, Measurements, Model, Outcomes, SetAside }
-import ./blind { Blind }
-import ./outliers { around, calm, changes, feed, pairs, positions, sensor }
+import regime { Change, Counts, Detector, InvalidSetting, Outcomes, SetAside }
+import ./support/blind { Blind }
+import ./support/helpers { after, around, calm, changes, feed, pairs, positions, sensor, starts }
 
 const first_example = [20.1, 19.4, 20.6, 20.2, 19.8, 20.3, 26.2, 25.7, 26.5, 25.9, 26.1, 26.4]
-
-fn after(
-  readings: [F64],
-  max_hypotheses: Int = 200,
-  outliers: SetAside? = none,
-) -> Detector<Measurements> {
-  var detector = sensor(outliers, max_hypotheses)
-  feed(edit detector, readings)
-  detector
-}
-
-fn starts<M: Model>(detector: Detector<M>) -> List<Int> {
-  detector.hypotheses().map(each => each.start)
-}
 
 test "the loss is reported, the rest are rescaled, and the prediction follows" {
   var detector = Detector.new(Outcomes(), 2.0)
@@ -33,7 +19,7 @@ test "the loss is reported, the rest are rescaled, and the prediction follows" {
 }
 
 test "a start at the position stays, and asking again changes nothing" {
-  before = after(first_example)
+  before = after(sensor(), first_example)
   var detector = copy before
   expect detector.prune_before(6).is_near(1.98e-6, 5e-9)
     and starts(detector) == [6, 7, 8, 9, 10, 11]
@@ -47,14 +33,14 @@ test "a start at the position stays, and asking again changes nothing" {
 }
 
 test "a request neither advances a confirmation period nor restarts it" {
-  var detector = after(calm + [29.0, 31.0, 29.0])
+  var detector = after(sensor(), calm + [29.0, 31.0, 29.0])
   expect detector.prune_before(40).is_near(1.13e-4, 5e-7) and starts(detector) == [40, 41, 42]
   updates = feed(edit detector, calm[1..23].map(reading => reading + 10.0))
   expect changes(updates) is [Change { start: 40, supported_since: 40, confirmed_at: 44, .. }]
 }
 
 test "a pending change is announced on time, though a start after its own was pruned" {
-  var detector = after(calm + [29.0, 31.0, 29.0])
+  var detector = after(sensor(), calm + [29.0, 31.0, 29.0])
   detector.prune_before(42)
   expect starts(detector) == [40, 42]
   updates = feed(edit detector, calm[1..23].map(reading => reading + 10.0))
@@ -62,7 +48,7 @@ test "a pending change is announced on time, though a start after its own was pr
 }
 
 test "later values prune nothing until the set is full again" {
-  var detector = after(calm + [29.0, 31.0, 29.0, 31.0, 29.0], max_hypotheses: 10)
+  var detector = after(sensor(max_hypotheses: 10), calm + [29.0, 31.0, 29.0, 31.0, 29.0])
   expect detector.prune_before(40).is_near(2.40e-5, 5e-8)
     and starts(detector) == [40, 41, 42, 43, 44]
   expect feed(edit detector, [31.0, 29.0, 31.0, 29.0, 31.0]).all(update => update.discarded == 0.0)
@@ -71,7 +57,7 @@ test "later values prune nothing until the set is full again" {
 }
 
 test "the position may be an outlier's, and a waiting value goes on waiting" {
-  var detector = after(calm + [0.0, 19.0, 29.0, 31.0, 29.0, 31.0, 29.0, 0.0], outliers: SetAside {})
+  var detector = after(sensor(SetAside {}), calm + [0.0, 19.0, 29.0, 31.0, 29.0, 31.0, 29.0, 0.0])
   expect detector.prune_before(40).is_near(2.88e-7, 5e-10)
   expect starts(detector) == [41, 42, 43, 44, 45, 46]
   detector.prune_before(42)
@@ -81,18 +67,18 @@ test "the position may be an outlier's, and a waiting value goes on waiting" {
 }
 
 test "a position that no value has is refused, and changes nothing" {
-  var unused = sensor(none)
+  var unused = sensor()
   expect unused.prune_before(0) fails InvalidSetting { name: "position", .. }
 
-  var detector = after(first_example)
+  var detector = after(sensor(), first_example)
   position = each(12, 1000, Int.max_value(), -1, Int.min_value())
   expect detector.prune_before(position) fails InvalidSetting { name: "position", .. }
-  expect detector.hypotheses() == after(first_example).hypotheses()
+  expect detector.hypotheses() == after(sensor(), first_example).hypotheses()
   expect detector.hypotheses().size == 12 and detector.total_discarded == 0.0
 }
 
 test "the most probable start is spared, but no bridge is, nor the newest quarter" {
-  var detector = after(calm, max_hypotheses: each(16, 200))
+  var detector = after(sensor(max_hypotheses: each(16, 200)), calm)
   lost = detector.hypotheses().filter(each => 0 < each.start < 39).sum(each => each.probability())
   expect detector.prune_before(39) == lost and starts(detector) == [0, 39]
 
@@ -108,7 +94,7 @@ test "of two that tie for the most probable, the earlier is spared" {
 }
 
 test "one hypothesis remains if every start is before the position, which doesn't last" {
-  var detector = after(calm + [29.0, 31.0], outliers: SetAside {})
+  var detector = after(sensor(SetAside {}), calm + [29.0, 31.0])
   detector.prune_before(41)
   expect detector.hypotheses().map(each => (each.start, each.probability())) == [(0, 1.0)]
   updates = feed(edit detector, [29.0, 31.0, 29.0])
@@ -123,14 +109,14 @@ test "starts are pruned even if their probabilities round to 0" {
 }
 
 test "a change lapses if its only evidence was a pruned start's" {
-  var detector = after(calm + calm + calm + [28.0] + calm[..3])
+  var detector = after(sensor(), calm + calm + calm + [28.0] + calm[..3])
   position = each(120, 121)
   detector.prune_before(position)
   expect changes(feed(edit detector, calm[3..10])).size == Int(position == 120)
 }
 
 test "a change's positions count the outliers, before a request and after it" {
-  var detector = sensor()
+  var detector = sensor(SetAside {})
   level = around(20.0, 20)
   early = feed(edit detector, level + [0.0] + level + around(30.0, 4) + [0.0] + around(30.0, 16))
   expect detector.prune_before(45).is_near(0.00157, 5e-6)
@@ -143,15 +129,15 @@ test "a change's positions count the outliers, before a request and after it" {
 
 test "a change needs the second ratio only once a request has removed something" {
   readings = calm + around(24.0, 8) + around(26.0, 80)
-  var unasked = sensor(none)
+  var unasked = sensor()
   expect positions(changes(feed(edit unasked, readings))) == [(40, 1, 41, 45), (47, 42, 75, 79)]
 
-  var intact = after(readings[..10])
+  var intact = after(sensor(), readings[..10])
   expect intact.prune_before(1) == 0.0 and intact.hypotheses().size == 10
   expect positions(changes(feed(edit intact, readings[10..])))
     == [(40, 1, 41, 45), (47, 42, 75, 79)]
 
-  var pruned = after(readings[..10])
+  var pruned = after(sensor(), readings[..10])
   expect pruned.prune_before(2).is_near(0.00254, 5e-6)
   expect positions(changes(feed(edit pruned, readings[10..])))
     == [(40, 1, 41, 45), (47, 42, 85, 89)]
@@ -160,7 +146,7 @@ test "a change needs the second ratio only once a request has removed something"
 test "a request just after an odd reading shortens the relevant past" {
   readings = around(20.0, 200) + [25.0] + calm
   (asked_after, start, length) = each((201, 201, 40), (241, 0, 241))
-  var detector = after(readings[..asked_after])
+  var detector = after(sensor(), readings[..asked_after])
   detector.prune_before(100)
   feed(edit detector, readings[asked_after..])
   expect detector.most_likely()?.start == start and detector.relevant_past() == length

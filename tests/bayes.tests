@@ -3,8 +3,8 @@
 // once by the textbook formula for its evidence.
 
 import math { tau }
-import regime { Counts, Detector, Measurements, Outcomes }
-import ./blind { Blind }
+import regime { Counts, Detector, Measurements, Model, Outcomes }
+import ./support/blind { Blind }
 
 // Returns the joint probability of the values and each start of the last regime.
 fn joint_by_start<T: Plain>(values: [T], gap: F64, evidence: fn([T]) -> F64) -> List<F64> {
@@ -26,7 +26,7 @@ fn joint_by_start<T: Plain>(values: [T], gap: F64, evidence: fn([T]) -> F64) -> 
   joint
 }
 
-fn expect_bayes<M: regime.Model>(take model: M, values: [M.Value], evidence: fn([M.Value]) -> F64) {
+fn expect_bayes<M: Model>(take model: M, values: [M.Value], evidence: fn([M.Value]) -> F64) {
   gap = each(1.5, 20.0)
   var detector = Detector.new(model, gap), log_evidence = 0.0
   for at, value in values {

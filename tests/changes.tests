@@ -1,17 +1,8 @@
 // Runs whole detectors on noisy streams whose changes are known.
 
 import random
-import regime { Change, Counts, Detector, Measurements, Model, Outcomes }
-
-fn announced<M: Model>(take model: M, values: [M.Value]) -> List<Change> {
-  var detector = Detector.new(model, 200.0), changes = List<Change>()
-  for value in values {
-    if detector.observe(value).change is some(change) { changes.push(change) }
-    expect detector.last_change == changes.last()
-  }
-
-  changes
-}
+import regime { Change, Counts, Detector, InvalidSetting, Measurements, Outcomes }
+import ./support/helpers { announced, poisson }
 
 // Every stream here changes at 100 and at 200.
 fn expect_both_changes(changes: [Change], tolerance: Int) {
@@ -25,54 +16,48 @@ fn stream<T: Plain>(draw: fn(edit random.Rng, Bool) -> T) -> List<T> {
   values
 }
 
-pub fn poisson(edit rng: random.Rng, rate: F64) -> Int {
-  var count = 0, product = rng.float()
-  while product > (-rate).exp() {
-    count += 1
-    product *= rng.float()
-  }
-
-  count
-}
-
 test "a shift in level and its end are each announced once" {
   values = stream((edit rng, is_changed) => rng.normal() + if is_changed { 3.0 } else { 0.0 })
-  expect_both_changes(announced(Measurements(0.0, 5.0, 1.0), values), 3)
+  expect_both_changes(announced(Detector.new(Measurements(0.0, 5.0, 1.0), 200.0), values), 3)
 }
 
 test "a change in noise alone is announced" {
   values = stream((edit rng, is_changed) => rng.normal() * if is_changed { 5.0 } else { 1.0 })
-  expect_both_changes(announced(Measurements(0.0, 5.0, 2.0), values), 8)
+  expect_both_changes(announced(Detector.new(Measurements(0.0, 5.0, 2.0), 200.0), values), 8)
 }
 
 test "a change in a count's rate is announced" {
   values = stream((edit rng, is_changed) => poisson(edit rng, if is_changed { 12.0 } else { 4.0 }))
-  expect_both_changes(announced(Counts(5.0), values), 3)
+  expect_both_changes(announced(Detector.new(Counts(5.0), 200.0), values), 3)
 }
 
 test "a change in the chance of a yes is announced" {
   values = stream((edit rng, is_changed) => rng.chance(if is_changed { 0.8 } else { 0.1 }))
-  expect_both_changes(announced(Outcomes(), values), 8)
+  expect_both_changes(announced(Detector.new(Outcomes(), 200.0), values), 8)
 }
 
 test "a steady stream has no announcements" {
-  expect announced(Measurements(0.0, 5.0, 1.0), stream((edit rng, _) => rng.normal())).is_empty()
+  expect announced(
+    Detector.new(Measurements(0.0, 5.0, 1.0), 200.0),
+    stream((edit rng, _) => rng.normal()),
+  ).is_empty()
 }
 
 test "a stream that's stuck at one value has no announcements" {
-  expect announced(Measurements(0.0, 5.0, 1.0), List.filled(300, 2.5)).is_empty()
-  expect announced(Counts(5.0), List.filled(300, 0)).is_empty()
-  expect announced(Outcomes(), List.filled(300, true)).is_empty()
+  expect announced(Detector.new(Measurements(0.0, 5.0, 1.0), 200.0), List.filled(300, 2.5))
+    .is_empty()
+  expect announced(Detector.new(Counts(5.0), 200.0), List.filled(300, 0)).is_empty()
+  expect announced(Detector.new(Outcomes(), 200.0), List.filled(300, true)).is_empty()
 }
 
 test "the settings for confirmation are checked" {
   support = each(0.49, 1.0, F64.nan())
-  expect Detector.new(Outcomes(), 10.0, min_support: support) fails regime.InvalidSetting {
+  expect Detector.new(Outcomes(), 10.0, min_support: support) fails InvalidSetting {
     name: "min_support",
     ..,
   }
 
-  expect Detector.new(Outcomes(), 10.0, confirmation_period: 0) fails regime.InvalidSetting {
+  expect Detector.new(Outcomes(), 10.0, confirmation_period: 0) fails InvalidSetting {
     name: "confirmation_period",
     ..,
   }

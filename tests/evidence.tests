@@ -1,18 +1,9 @@
 // A change needs evidence in the values. Probability that comes from the expected gap isn't enough.
 
 import random
-import regime { Change, Counts, Detector, Measurements, Model, Outcomes }
-import ./blind { Blind }
-import ./changes { poisson }
-
-fn announced<M: Model>(take detector: Detector<M>, values: [M.Value]) -> List<Change> {
-  var running = take detector, changes = List<Change>()
-  for value in values {
-    if running.observe(value).change is some(change) { changes.push(change) }
-  }
-
-  changes
-}
+import regime { Counts, Detector, Measurements, Model, Outcomes }
+import ./support/blind { Blind }
+import ./support/helpers { announced, poisson }
 
 test "a rare event that never happens isn't a change" {
   expect announced(Detector.new(Outcomes(0.01), 100.0), List.filled(5000, false)).size == 0

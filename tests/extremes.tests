@@ -2,7 +2,7 @@
 // range, where an overflow or a NaN would show.
 
 import regime { Counts, Detector, Measurements, Model, Outcomes, SetAside }
-import ./schedule { Requests, due }
+import ./support/schedule { Requests, due }
 
 type Pick = Int where 0 <= it <= 4
 type Picks = List<Pick> where it.size <= 12

@@ -1,14 +1,10 @@
 // Wild values that keep coming are a change, even with ordinary values between them.
 
 import regime { Counts, Detector, Measurements, SetAside }
-import ./outliers { calm, changes, feed, sensor }
-
-pub fn repeated<Value: Plain>(values: [Value], times: Size) -> List<Value> {
-  List.filled_by(values.size * times, at => values[at % values.size])
-}
+import ./support/helpers { calm, changes, feed, repeated, sensor }
 
 test "every other reading going wild is one change" {
-  var detector = sensor()
+  var detector = sensor(SetAside {})
   updates = feed(edit detector, calm + repeated([19.0, 30.0, 21.0, 30.0], 250))
   expect detector.outlier_count() <= 20
   expect changes(updates) is [change] and change.start >= 40 and change.confirmed_at <= 100
@@ -18,14 +14,14 @@ test "every other reading going wild is one change" {
 }
 
 test "two readings in three going wild is one change" {
-  var detector = sensor()
+  var detector = sensor(SetAside {})
   updates = feed(edit detector, calm + repeated([19.0, 30.0, 30.0, 21.0, 30.0, 30.0], 166))
   expect detector.outlier_count() <= 20
   expect changes(updates) is [change] and change.confirmed_at <= 100
 }
 
 test "a sensor that reads whole numbers has its scatter taken in" {
-  var detector = sensor()
+  var detector = sensor(SetAside {})
   feed(edit detector, List.filled(40, 20.0) + repeated([20.0, 21.0, 20.0, 19.0], 250))
   expect detector.outlier_count() <= 20
   expect detector.predict_if_unchanged() is some(next) and 0.6 <= next.standard_deviation() <= 0.8
@@ -62,7 +58,7 @@ test "bursts of any length stop being outliers if they keep coming" (
 }
 
 test "ten outliers use up the allowance, and it takes ten ordinary values in a row to earn one" {
-  var detector = sensor()
+  var detector = sensor(SetAside {})
   feed(edit detector, calm + repeated([0.0, 0.0, 20.0], 5))
   expect detector.outlier_count() == 10
 
@@ -83,7 +79,7 @@ test "glitches are set aside for ever if there are ten ordinary values for each"
 
 test "the README's limit: one wild value in 10 is taken in at last, and one in 11 never is" {
   ordinary = each(9, 10)
-  var detector = sensor(max_hypotheses: 20)
+  var detector = sensor(SetAside {}, max_hypotheses: 20)
   feed(edit detector, calm + recurring(1, ordinary, 2200))
   expect detector.outlier_count() == if ordinary == 9 { 91 } else { 200 }
 }
@@ -102,7 +98,7 @@ test "a lone burst of the longest is set aside, however long that is" {
 }
 
 test "real changes don't use up the allowance" {
-  var detector = sensor()
+  var detector = sensor(SetAside {})
   for level in 0..10 {
     feed(edit detector, calm[..12].map(reading => reading + 20.0 * F64(level % 2)))
   }
@@ -112,7 +108,7 @@ test "real changes don't use up the allowance" {
 }
 
 test "the README's limit: a change whose values are partly ordinary can come in two stages" {
-  var detector = sensor()
+  var detector = sensor(SetAside {})
   updates = feed(edit detector, calm + repeated([18.0, 25.0], 200))
   expect changes(updates).map(change => change.start) == [40, 63] and detector.outlier_count() == 11
 }

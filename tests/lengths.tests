@@ -1,7 +1,7 @@
 import regime { Detector, Outcomes }
 import sim
 import tasks
-import ./blind { Blind }
+import ./support/blind { Blind }
 
 test "a length that has exactly the confidence is likely enough" {
   var detector = Detector.new(Blind {}, 2.0)

@@ -1,62 +1,26 @@
 // Worked examples of setting outliers aside.
 
-import regime {
-  Change, Counts, Detector, InvalidSetting, InvalidValue, Measurements, Model, Observation,
-  Outcomes, SetAside, Update,
-}
-import ./blind { Blind }
-
-// Returns readings that are 1 below the level and 1 above it, by turns.
-pub fn around(level: F64, count: Size) -> List<F64> {
-  List.filled_by(count, at => if at % 2 == 0 { level - 1.0 } else { level + 1.0 })
-}
-
-pub const calm = around(20.0, 40)
-
-pub fn sensor(
-  outliers: SetAside? = SetAside {},
-  max_hypotheses: Int = 200,
-) -> Detector<Measurements> {
-  Detector.new(Measurements(20.0, 10.0, 1.0), 100.0, max_hypotheses, outliers: outliers)
-}
-
-pub fn feed<M: Model>(
-  edit detector: Detector<M>,
-  values: [M.Value],
-) -> ignorable List<Update<M.Value>> {
-  values.map(value => detector.observe(value))
-}
-
-pub fn changes<Value: Plain>(updates: [Update<Value>]) -> List<Change> {
-  updates.filter_map(update => update.change)
-}
-
-// Returns each change's `start`, `earliest_start`, `supported_since` and `confirmed_at`.
-pub fn positions(announced: [Change]) -> List<(Int, Int, Int, Int)> {
-  announced.map(each => (each.start, each.earliest_start, each.supported_since, each.confirmed_at))
-}
-
-pub fn pairs<Value: Plain>(observations: [Observation<Value>]) -> List<(Int, Value)> {
-  observations.map(each => (each.position, each.value))
-}
+import regime { Change, Counts, Detector, InvalidSetting, InvalidValue, Outcomes, SetAside, Update }
+import ./support/blind { Blind }
+import ./support/helpers { calm, changes, feed, pairs, positions, sensor }
 
 test "a burst of two is reported, and is no change" {
   readings = calm + [0.0, 90.0] + calm[..10]
-  var detector = sensor()
+  var detector = sensor(SetAside {})
   updates = feed(edit detector, readings)
   expect pairs(updates[42].outliers) == [(40, 0.0), (41, 90.0)]
   expect updates.sum(update => update.outliers.size) == 2 and changes(updates).is_empty()
   expect detector.relevant_past() == 52
   expect detector.most_likely() is some(best) and best.start == 0 and best.summary.size == 50
 
-  var plain = sensor(none)
+  var plain = sensor()
   expect changes(feed(edit plain, readings)).map(each => (each.start, each.confirmed_at))
     == [(42, 46)]
   expect plain.relevant_past() == 10
 }
 
 test "a real change waits, and is then taken in whole" {
-  var detector = sensor()
+  var detector = sensor(SetAside {})
   early = feed(edit detector, [20.1, 19.4, 20.6, 20.2, 0.0, 19.8, 20.3, 26.2, 25.7])
   expect pairs(early[5].outliers) == [(4, 0.0)]
   expect pairs(detector.waiting()) == [(7, 26.2), (8, 25.7)]
@@ -69,13 +33,13 @@ test "a real change waits, and is then taken in whole" {
 
 test "an outlier neither advances a confirmation period nor restarts it" {
   readings = calm + [29.0, 31.0, 29.0, 31.0, 0.0, 29.0]
-  var detector = sensor()
+  var detector = sensor(SetAside {})
   updates = feed(edit detector, readings)
   expect pairs(updates[45].outliers) == [(44, 0.0)]
   expect updates[45].change is some(Change { start: 40, supported_since: 40, confirmed_at: 45, .. })
   expect detector.relevant_past() == 6 and detector.most_likely()?.summary.size == 5
 
-  var plain = sensor(none)
+  var plain = sensor()
   expect changes(feed(edit plain, readings)).is_empty()
 }
 
@@ -87,26 +51,26 @@ test "a change is confirmed at the value that completed its period, even if that
 }
 
 test "a burst that's too long can still be a change" {
-  var detector = sensor()
+  var detector = sensor(SetAside {})
   updates = feed(edit detector, calm + [0.0, 0.0, 0.0] + calm[..10])
   expect detector.outlier_count() == 0 and changes(updates).map(each => each.start) == [43]
 }
 
 test "a change near the limit can lose its first value, and be dated late" {
-  var detector = sensor()
+  var detector = sensor(SetAside {})
   updates = feed(edit detector, calm + [25.0, 23.5] + calm[..10].map(reading => reading + 4.0))
   expect pairs(updates[41].outliers) == [(40, 25.0)]
   expect changes(updates).map(each => each.start) == [41]
 }
 
 test "a glitch just before a change is taken in with it" {
-  var detector = sensor()
+  var detector = sensor(SetAside {})
   feed(edit detector, calm + [0.0, 29.0, 31.0])
   expect detector.outlier_count() == 0 and detector.waiting().is_empty()
 }
 
 test "a waiting value has a position and no effect, and a refused value leaves it waiting" {
-  var detector = sensor()
+  var detector = sensor(SetAside {})
   feed(edit detector, calm)
   before = detector
   expect detector.observe(0.0) == Update { change: none, discarded: 0.0, outliers: [] }
@@ -125,7 +89,7 @@ test "a waiting value has a position and no effect, and a refused value leaves i
 }
 
 test "the update that takes in a burst reports all that pruning discarded" {
-  var detector = sensor(max_hypotheses: 10), plain = sensor(none, 10)
+  var detector = sensor(SetAside {}, max_hypotheses: 10), plain = sensor(max_hypotheses: 10)
   updates = feed(edit detector, calm + [29.0, 31.0, 29.0])
   plain_updates = feed(edit plain, calm + [29.0, 31.0, 29.0])
   expect updates[40].discarded == 0.0 and updates[41].discarded == 0.0
@@ -157,7 +121,7 @@ test "outcomes never wait" {
 }
 
 test "the first value is never wild" {
-  var detector = sensor()
+  var detector = sensor(SetAside {})
   detector.observe(1e9)
   expect detector.waiting().is_empty() and detector.most_likely()?.summary.mean == 1e9
 }
@@ -198,7 +162,7 @@ test "the defaults are a limit of 4 and a longest burst of 2" {
 }
 
 test "a copy of a detector decides for itself what becomes of the waiting values" {
-  var original = sensor()
+  var original = sensor(SetAside {})
   feed(edit original, calm + [29.0, 31.0])
   var copied = copy original
   expect pairs(original.observe(19.0).outliers) == [(40, 29.0), (41, 31.0)]
@@ -210,7 +174,7 @@ test "a copy of a detector decides for itself what becomes of the waiting values
 }
 
 test "a glitch in the first value is announced, even with outliers set aside" {
-  var detector = sensor()
+  var detector = sensor(SetAside {})
   expect positions(changes(feed(edit detector, [0.0] + calm))) == [(1, 1, 1, 5)]
   expect detector.outlier_count() == 0
 }

@@ -3,8 +3,7 @@
 import regime { Detector, Model, Prediction, SetAside }
 import sim
 import tasks
-import ./frequent_outliers { repeated }
-import ./outliers { changes, feed, pairs }
+import ./support/helpers { after, changes, feed, pairs, repeated }
 
 // Exponential waiting times, with a gamma prior of this shape and a rate of 1.
 data Waits { shape: F64 }
@@ -42,9 +41,7 @@ Waits is Model {
 }
 
 fn after_forty_waits() -> Detector<Waits> {
-  var detector = Detector.new(Waits { shape: 2.0 }, 100.0, outliers: SetAside {})
-  feed(edit detector, repeated([0.5, 1.5], 20))
-  detector
+  after(Detector.new(Waits { shape: 2.0 }, 100.0, outliers: SetAside {}), repeated([0.5, 1.5], 20))
 }
 
 test "only the prediction that allows for a change has a new regime's infinite variance" {

@@ -1,7 +1,7 @@
 import random
-import regime { Detector, Outcomes }
-import ./blind { Blind }
-import ./schedule { Requests, due }
+import regime { Detector, InvalidSetting, Outcomes }
+import ./support/blind { Blind }
+import ./support/schedule { Requests, due }
 
 type Capacity = Int where 1 <= it <= 9
 type Guess { start: Int, probability: F64 }
@@ -159,7 +159,7 @@ test "guesses at an old, blurred change don't crowd out the next one" {
 }
 
 test "there has to be room for one hypothesis" {
-  expect Detector.new(Outcomes(), 10.0, each(0, -1)) fails regime.InvalidSetting {
+  expect Detector.new(Outcomes(), 10.0, each(0, -1)) fails InvalidSetting {
     name: "max_hypotheses",
     ..,
   }

@@ -1,5 +1,5 @@
 import regime { Detector, Measurements }
-import ./blind { Blind }
+import ./support/blind { Blind }
 
 test "in a tie, the earlier start counts as more probable" {
   var detector = Detector.new(Blind {}, 2.0)

@@ -2,15 +2,12 @@
 // enough support, though the detector's best guess is still the change that it has announced.
 
 import regime { Detector, Outcomes }
+import ./support/helpers { announced }
 
 // Returns the starts that are announced for 200 noes and then 200 yeses.
 fn announced_for_a_flip(gap: F64, min_support: F64, period: Int) -> List<Int> {
-  var detector = Detector.new(Outcomes(), gap, 200, min_support, period), starts = List<Int>()
-  for at in 0..400 {
-    if detector.observe(at >= 200).change is some(change) { starts.push(change.start) }
-  }
-
-  starts
+  detector = Detector.new(Outcomes(), gap, 200, min_support, period)
+  announced(detector, List.filled_by(400, at => at >= 200)).map(change => change.start)
 }
 
 test "one flip is announced once, with a short gap and little support" {

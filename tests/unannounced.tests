@@ -1,8 +1,7 @@
 // README.md warns that these go unannounced, and says how to see them.
 
 import regime { Change, Counts, Detector, Measurements }
-import ./frequent_outliers { repeated }
-import ./outliers { around, changes, feed, positions, sensor }
+import ./support/helpers { around, changes, feed, positions, repeated, sensor }
 
 test "counts that surge and keep moving are only announced as measurements" {
   counts = List.filled(300, 100) + repeated([300, 500], 500)
@@ -39,7 +38,7 @@ test "if the old start was pruned, the predicted level still shows that a brief 
 }
 
 test "far from the typical level, a change is found very late" {
-  var far = sensor(none), near = sensor(none)
+  var far = sensor(), near = sensor()
   readings = around(20.0, 300) + around(1000.0, 300) + around(1005.0, 2000)
   expect positions(changes(feed(edit far, readings)))
     == [(300, 1, 300, 304), (627, 301, 2239, 2243)]

@@ -6,7 +6,7 @@ import regime {
   Change, Counts, Detector, InvalidValue, Measurements, Model, Observation, Prediction, SetAside,
   Update,
 }
-import ./schedule { Requests, due }
+import ./support/schedule { Requests, due }
 
 type Pick = Int where 0 <= it <= 3
 type Settings { gap: Pick, capacity: Pick, limit: Pick, burst: Pick, has_spare_period: Bool }

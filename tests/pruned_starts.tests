@@ -2,24 +2,9 @@
 // The change still mustn't be announced again.
 
 import random
-import regime { Change, Detector, Measurements }
-import ./support/helpers { calm, sensor, timeline }
-
-// Keeps the latest `kept` values, up to and including position `last_request`.
-fn announced_keeping(
-  take detector: Detector<Measurements>,
-  readings: [F64],
-  kept: Int,
-  last_request: Int,
-) -> List<Change> {
-  var changes = List<Change>()
-  for at, reading in readings {
-    if detector.observe(reading).change is some(change) { changes.push(change) }
-    if kept - 1 <= at <= last_request { detector.prune_before(at + 1 - kept) }
-  }
-
-  changes
-}
+import regime { Detector, Measurements }
+import ./support/helpers { announced, calm, sensor, timeline }
+import ./support/schedule { Requests }
 
 fn calm_but_for(odd: F64, odd_at: Int, length: Size) -> List<F64> {
   List.filled_by(length, at => if at == odd_at { odd } else { calm[at % 2] })
@@ -31,17 +16,17 @@ fn stepped(readings: [F64], start: Size, step: F64) -> List<F64> {
 
 test "a step is announced once at most, though only a few records are kept" {
   readings = stepped(calm_but_for(each(25.0, 24.0), 399, 1500), 700, each(1.0, 1.5))
-  expect announced_keeping(sensor(), readings, kept: each(10, 5), last_request: 899).size <= 1
+  expect announced(sensor(), readings, Requests { kept: each(10, 5), until: 900 }).size <= 1
 }
 
 test "with no requests, that step is dated well" {
   readings = stepped(calm_but_for(25.0, 399, 1500), 700, 1.0)
-  expect timeline(announced_keeping(sensor(), readings, kept: 10, last_request: -1)) == [(701, 727)]
+  expect timeline(announced(sensor(), readings)) == [(701, 727)]
 }
 
 test "a later change is still announced, on time" {
   readings = stepped(stepped(calm_but_for(25.0, 399, 1500), 700, 1.0), 1200, 10.0)
-  changes = announced_keeping(sensor(), readings, kept: 10, last_request: 899)
+  changes = announced(sensor(), readings, Requests { kept: 10, until: 900 })
   expect changes.count(change => change.confirmed_at < 1200) <= 1
   expect timeline(changes.filter(change => change.confirmed_at >= 1200)) == [(1200, 1204)]
 }
@@ -60,7 +45,8 @@ test "no schedule of requests gets a step announced twice" {
 
     gap = one_of(edit rng, [100.0, 1000.0])
     detector = Detector.new(Measurements(20.0, 10.0, 1.0), gap, one_of(edit rng, [4, 10, 30]))
-    changes = announced_keeping(detector, readings, 1 + rng.below(20), odd_at + rng.below(400))
+    requests = Requests { kept: 1 + rng.below(20), until: odd_at + 1 + rng.below(400) }
+    changes = announced(detector, readings, requests)
     expect changes.count(change => change.confirmed_at >= start) <= 1
   }
 }
@@ -68,7 +54,7 @@ test "no schedule of requests gets a step announced twice" {
 test "a change that follows right on the last is still announced" {
   second = each(45, 46, 50)
   readings = stepped(stepped(calm + calm, 40, 10.0), second, 10.0)
-  changes = announced_keeping(sensor(), readings, kept: each(1, 3, 10), last_request: 80)
+  changes = announced(sensor(), readings, Requests { kept: each(1, 3, 10) })
   expect timeline(changes) == [(40, 44), (second, second + 4)]
 }
 
@@ -77,7 +63,7 @@ test "a slight change is still dated well, if enough records are kept" {
   kept = each(90, 30)
   for _ in 0..100 {
     readings = stepped(List.filled_by(900, _ => 20.0 + rng.normal()), 600, 1.0)
-    changes = announced_keeping(sensor(), readings, kept, last_request: 899)
+    changes = announced(sensor(), readings, Requests { kept })
     found += Int(changes.any(change => (change.start - 600).abs() <= 40))
   }
 
@@ -86,6 +72,6 @@ test "a slight change is still dated well, if enough records are kept" {
 
 test "a step back to the old level is announced, though the step up was dated too early" {
   readings = stepped(stepped(calm_but_for(25.0, 399, 1500), 700, 1.0), 1200, -1.0)
-  changes = announced_keeping(sensor(), readings, kept: 10, last_request: 899)
+  changes = announced(sensor(), readings, Requests { kept: 10, until: 900 })
   expect changes is [up, down] and up.start == 400 and (down.start - 1200).abs() <= 5
 }

@@ -1,7 +1,7 @@
 import random
 import regime { Detector, InvalidSetting, Outcomes }
 import ./support/blind { Blind }
-import ./support/schedule { Requests, due }
+import ./support/schedule { Few, Requests, due }
 
 type Capacity = Int where 1 <= it <= 9
 type Guess { start: Int, probability: F64 }
@@ -117,9 +117,10 @@ test "pruning drops the least useful, keeps the best, reports the loss, and resc
 test "pruning agrees with the plain version when it's also asked for" (
   values: List<Bool>,
   capacity: Capacity,
-  requests: Requests,
+  interval: Few,
+  kept: Few,
 ) {
-  expect_plain_pruning(values, capacity, requests)
+  expect_plain_pruning(values, capacity, Requests { interval, kept })
 }
 
 test "pruning agrees with the plain version on a longer stream, with more room" {

@@ -2,6 +2,7 @@
 
 import regime { Change, Counts, Detector, Measurements }
 import ./support/helpers { around, changes, feed, positions, repeated, sensor }
+import ./support/schedule { Requests }
 
 test "counts that surge and keep moving are only announced as measurements" {
   counts = List.filled(300, 100) + repeated([300, 500], 500)
@@ -27,12 +28,8 @@ test "a brief regime is announced after it's over, and only the most likely star
 
 test "if the old start was pruned, the predicted level still shows that a brief regime is over" {
   var detector = Detector.new(Counts(5.0), 100.0)
-  (kept, start) = each((100, 307), (5, 300))
-  for at, count in brief_spell {
-    detector.observe(count)
-    if at > kept { detector.prune_before(at - kept) }
-  }
-
+  (kept, start) = each((101, 307), (6, 300))
+  feed(edit detector, brief_spell, Requests { kept })
   expect detector.last_change?.start == 300 and detector.most_likely()?.start == start
   expect detector.predict_if_unchanged() is some(next) and next.mean.is_near(5.0, 0.05)
 }

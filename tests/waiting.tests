@@ -6,7 +6,7 @@ import regime {
   Change, Counts, Detector, InvalidValue, Measurements, Model, Observation, Prediction, SetAside,
   Update,
 }
-import ./support/schedule { Requests, due }
+import ./support/schedule { Few, Requests, due }
 
 type Pick = Int where 0 <= it <= 3
 type Settings { gap: Pick, capacity: Pick, limit: Pick, burst: Pick, has_spare_period: Bool }
@@ -175,8 +175,10 @@ test "measurements agree with the plain detector" (settings: Settings, runs: Run
 test "requests to prune agree with the plain detector" (
   settings: Settings,
   runs: Runs,
-  requests: Requests,
+  interval: Few,
+  kept: Few,
 ) {
+  requests = Requests { interval, kept }
   compare_readings(settings, expand(runs, [20.0, 23.0, 0.0, F64.nan()]), requests)
 }
 

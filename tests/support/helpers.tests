@@ -3,6 +3,7 @@
 
 import random
 import regime { Change, Detector, Measurements, Model, Observation, SetAside, Update }
+import ./schedule { Requests, due }
 
 // Returns readings that are 1 below the level and 1 above it, by turns.
 pub fn around(level: F64, count: Size) -> List<F64> {
@@ -34,11 +35,13 @@ pub fn sensor(outliers: SetAside? = none, max_hypotheses: Int = 200) -> Detector
 pub fn feed<M: Model>(
   edit detector: Detector<M>,
   values: [M.Value],
+  requests: Requests? = none,
 ) -> ignorable List<Update<M.Value>> {
   values.map(value => {
     before = detector.last_change
     update = detector.observe(value)
     expect detector.last_change == (update.change else before)
+    if due(requests, detector.observed()) is some(position) { detector.prune_before(position) }
     update
   })
 }
@@ -50,8 +53,12 @@ pub fn after<M: Model>(take detector: Detector<M>, values: [M.Value]) -> Detecto
 }
 
 // Returns the changes that the detector announces, for a test that needs nothing else of it.
-pub fn announced<M: Model>(take detector: Detector<M>, values: [M.Value]) -> List<Change> {
-  changes(feed(edit detector, values))
+pub fn announced<M: Model>(
+  take detector: Detector<M>,
+  values: [M.Value],
+  requests: Requests? = none,
+) -> List<Change> {
+  changes(feed(edit detector, values, requests))
 }
 
 pub fn changes<Value: Plain>(updates: [Update<Value>]) -> List<Change> {

@@ -3,6 +3,7 @@
 
 import random
 import regime { Detector, Measurements, SetAside }
+import ./score { Score }
 
 const length = 1_000_000
 const gap = 1000
@@ -16,7 +17,7 @@ fn joins_a_change(at: Int) -> Bool { gap - 1 <= at < length - 1 and (at + 1) % g
 fn main() -> u8 {
   var rng = random.new(1)
   var detector = Detector.new(Measurements(50.0, 10.0, 1.0), F64(gap), outliers: SetAside {})
-  var found = Set<Int>(), announced = 0, lone_glitches = 0, glitches = 0, others = 0
+  var score = Score(length, gap), lone_glitches = 0, glitches = 0, others = 0
   began = Clock.monotonic()
   for at in 0..length {
     if is_glitch(at) and not joins_a_change(at) { lone_glitches += 1 }
@@ -28,19 +29,15 @@ fn main() -> u8 {
     }
 
     change = update.change else continue
-    announced += 1
-    nearest = (change.start + gap / 2) / gap
-    if nearest > 0 and (change.start - nearest * gap).abs() <= 10 { found.add(nearest) }
+    score.add(change.start)
   }
 
-  changes = length / gap - 1
-  Console.print("{found.size} of {changes} changes, in {announced} announcements")
+  Console.print("{score}")
   Console.print("{glitches} of {lone_glitches} lone glitches reported, and {others} other outliers")
   Console.print("{(Clock.monotonic() - began) / length} a value")
 
-  // Noise really can look like a change, or be wild, but seldom.
-  are_changes_right = found.size == changes and announced - changes <= changes / 100
+  // Noise really can be wild, but seldom.
   are_outliers_right = glitches == lone_glitches and others <= length / 5000
   is_counted = detector.outlier_count() == glitches + others and detector.observed() == length
-  if are_changes_right and are_outliers_right and is_counted { 0 } else { 1 }
+  if score.is_good() and are_outliers_right and is_counted { 0 } else { 1 }
 }

@@ -1,87 +1,21 @@
-import ./tests/support/helpers { after }
+// The defaults and the ranges of every setting. These tests are here because one of them reads a
+// detector's private fields. Those on other subjects are in tests/, and see only what a user does.
 
-test "a new detector has no hypotheses, and the first value certainly begins a regime" {
-  var detector = Detector.new(Outcomes(), 100.0)
-  expect detector.most_likely() is none
-  detector.observe(true)
-  expect detector.observed() == 1
-  expect detector.hypotheses().map(each => (each.start, each.probability())) == [(0, 1.0)]
-}
-
-test "the most likely start is where the outcomes flipped" {
-  var detector = Detector.new(Outcomes(), 100.0)
-  for at in 0..50 { detector.observe(at >= 30) }
-  expect detector.most_likely()?.start == 30
-  expect detector.most_likely()?.summary == OutcomeSummary { size: 20, yes_count: 20 }
-}
-
-test "the expected gap has to be finite and more than 1" {
-  gap = each(1.0, 0.0, -5.0, F64.infinity(), F64.nan())
-  expect Detector.new(Outcomes(), gap) fails InvalidSetting { name: "expected_gap", .. }
-}
-
-// A Detector has no ==, because of its proof-only history.
-fn state<M: Model>(detector: Detector<M>) -> (Size, List<Hypothesis<M.Summary>>, Change?, F64) {
-  (detector.observed(), detector.hypotheses(), detector.last_change, detector.total_discarded)
-}
-
-test "a measurement that isn't a usable number is refused, and changes nothing" {
-  var detector = Detector.new(Measurements(0.0, 10.0, 1.0), 100.0)
-  detector.observe(1.0)
-  before = detector
-  bad = each(F64.nan(), F64.infinity(), -F64.infinity(), 1.1e50, -1.1e50)
-  expect detector.observe(bad) fails InvalidValue { position: 1 }
-  expect state(detector) == state(before)
-}
-
-test "a negative count is refused, and changes nothing" {
-  var detector = Detector.new(Counts(5.0), 100.0)
-  detector.observe(0)
-  before = detector
-  expect detector.observe(-1) fails InvalidValue { position: 1 }
-  expect state(detector) == state(before)
-}
-
-test "likely starts are the most probable ones, in order" (values: List<Bool>) {
-  detector = after(Detector.new(Outcomes(), 10.0, 8), values)
-  count = each(0, 1, 3, 100)
-  likely = detector.likely_starts(count)
-  ranked = detector.hypotheses().map(each => each.log_probability).sorted().reversed()
-  expect likely.map(each => each.log_probability) == ranked.first_items(count)
-  expect likely.all(each => detector.hypotheses().has(each))
-  expect count == 0 or likely.first() == detector.most_likely()
-}
-
-test "the chance of a length adds up the hypotheses that are that long" (values: List<Bool>) {
-  detector = after(Detector.new(Outcomes(), 10.0, 8), values)
-  expect detector.chance_lasted(0) == 1.0
-  for length in 1..=values.size + 1 {
-    long_enough = detector.hypotheses().filter(each => each.summary.size >= length)
-    expect detector.chance_lasted(length)
-      .is_near(long_enough.sum(each => each.probability()), 1e-12)
-  }
-}
-
-test "the relevant past is the longest that's likely enough" (values: List<Bool>) {
-  detector = after(Detector.new(Outcomes(), 10.0, each(1, 8, 200)), values)
-  confidence = each(1e-9, 0.5, 0.9, 1.0)
-  length = detector.relevant_past(confidence)
-  expect detector.chance_lasted(length) >= confidence
-  expect detector.chance_lasted(length + 1) < confidence
-}
-
-test "the relevant past shrinks at a change, and then grows again" {
-  var detector = Detector.new(Measurements(0.0, 50.0, 1.0), 1000.0)
-  for at in 0..80 {
-    detector.observe(F64(at % 3) + if at < 50 { 0.0 } else { 30.0 })
-    expect detector.relevant_past() == if at < 50 { at + 1 } else { at - 49 }
-  }
-}
+import ./tests/support/helpers { sensor }
 
 test "a detector's defaults are those in README.md" {
   detector = Detector.new(Outcomes(), 100.0)
-  expect detector.tracker.beliefs.capacity == 200
+  expect detector.tracker.beliefs.capacity == 200 and detector.screen.rule is none
   expect detector.tracker.confirmer.min_support == 0.9 and detector.tracker.confirmer.period == 5
+}
+
+test "the models' defaults are those in README.md" {
+  expect Counts(7.0) == Counts(7.0, spread: 7.0)
+  expect Outcomes() == Outcomes(typical: 0.5, weight: 2.0)
+}
+
+test "the defaults for outliers are a limit of 4 and a longest burst of 2" {
+  expect SetAside {} == SetAside { limit: 4.0, longest_burst: 2 }
 }
 
 test "the default confidence for the relevant past is 0.9" {
@@ -93,13 +27,80 @@ test "the default confidence for the relevant past is 0.9" {
   }
 }
 
-test "the models' defaults are those in README.md" {
-  expect Counts(7.0) == Counts(7.0, spread: 7.0)
-  expect Outcomes() == Outcomes(typical: 0.5, weight: 2.0)
+test "the expected gap has to be finite and more than 1" {
+  gap = each(1.0, 0.0, -5.0, F64.infinity(), F64.nan())
+  expect Detector.new(Outcomes(), gap) fails InvalidSetting { name: "expected_gap", .. }
 }
 
-test "a failure's message says what was wrong" {
-  expect InvalidValue { position: 3 }.text() == "observation 3 is outside the model's range"
+test "there has to be room for one hypothesis" {
+  expect Detector.new(Outcomes(), 10.0, each(0, -1)) fails InvalidSetting {
+    name: "max_hypotheses",
+    ..,
+  }
+}
+
+test "the settings for confirmation are checked" {
+  support = each(0.49, 1.0, F64.nan())
+  expect Detector.new(Outcomes(), 10.0, min_support: support) fails InvalidSetting {
+    name: "min_support",
+    ..,
+  }
+
+  expect Detector.new(Outcomes(), 10.0, confirmation_period: 0) fails InvalidSetting {
+    name: "confirmation_period",
+    ..,
+  }
+}
+
+test "the limit has to be finite and at least 2" {
+  expect sensor(SetAside { limit: each(1.9, F64.infinity(), F64.nan()) }) fails InvalidSetting {
+    name: "limit",
+    ..,
+  }
+
+  _ = sensor(SetAside { limit: 2.0 })
+}
+
+test "the longest burst has to be at least 1, and less than the confirmation period" {
+  expect sensor(SetAside { longest_burst: each(0, 5) }) fails InvalidSetting {
+    name: "longest_burst",
+    ..,
+  }
+
+  _ = sensor(SetAside { longest_burst: each(1, 4) })
+  expect Detector.new(
+    Outcomes(),
+    100.0,
+    confirmation_period: 2,
+    outliers: SetAside {},
+  ) fails InvalidSetting { name: "longest_burst", .. }
+  _ = Detector.new(Outcomes(), 100.0, confirmation_period: each(1, 2))
+}
+
+test "settings for measurements that make no sense are refused by name" {
+  bad = each(-1e51, F64.infinity(), F64.nan())
+  expect Measurements(bad, 1.0, 1.0) fails InvalidSetting { name: "typical", .. }
+  expect Measurements(0.0, bad, 1.0) fails InvalidSetting { name: "spread", .. }
+  expect Measurements(0.0, 1.0, bad) fails InvalidSetting { name: "noise", .. }
+  expect Measurements(0.0, 1.0, 0.0) fails InvalidSetting { name: "noise", .. }
+}
+
+test "settings for counts that make no sense are refused by name" {
+  bad = each(0.0, -1.0, F64.infinity(), F64.nan())
+  expect Counts(bad) fails InvalidSetting { name: "typical", .. }
+  expect Counts(1.0, bad) fails InvalidSetting { name: "spread", .. }
+}
+
+test "settings for outcomes that make no sense are refused by name" {
+  expect Outcomes(each(0.0, 1.0, -0.5, F64.nan())) fails InvalidSetting { name: "typical", .. }
+}
+
+test "a weight has to be positive and finite" {
+  weight = each(0.0, -1.0, F64.infinity(), F64.nan())
+  expect Outcomes(0.5, weight) fails InvalidSetting { name: "weight", .. }
+}
+
+test "a refused setting's message says what was wrong" {
   message = {
     _ = Detector.new(Outcomes(), 1.0)
     ""

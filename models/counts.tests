@@ -26,12 +26,6 @@ test "the likelihood is a probability at the ends of every range" {
   expect log_likelihood.is_finite() and log_likelihood <= 0.0
 }
 
-test "settings that make no sense are refused by name" {
-  bad = each(0.0, -1.0, F64.infinity(), F64.nan())
-  expect Counts(bad) fails InvalidSetting { name: "typical", .. }
-  expect Counts(1.0, bad) fails InvalidSetting { name: "spread", .. }
-}
-
 test "a count is wild if it's past the limit on either side, and not if it's exactly there" {
   expected = Prediction { mean: 100.0, variance: 100.0 }
   expect not Counts(1.0).is_wild(each(70, 100, 130), expected, 3.0)

@@ -28,14 +28,6 @@ test "the likelihood is finite at the ends of every range" {
   expect model.log_likelihood(summarize(values[..each(0..=2)]), each(1e50, 0.0)).is_finite()
 }
 
-test "settings that make no sense are refused by name" {
-  bad = each(-1e51, F64.infinity(), F64.nan())
-  expect Measurements(bad, 1.0, 1.0) fails InvalidSetting { name: "typical", .. }
-  expect Measurements(0.0, bad, 1.0) fails InvalidSetting { name: "spread", .. }
-  expect Measurements(0.0, 1.0, bad) fails InvalidSetting { name: "noise", .. }
-  expect Measurements(0.0, 1.0, 0.0) fails InvalidSetting { name: "noise", .. }
-}
-
 test "a value is wild if it's past the limit on either side, and not if it's exactly there" {
   model = Measurements(0.0, 1.0, 1.0)
   expected = Prediction { mean: 20.0, variance: 0.25 }

@@ -19,15 +19,6 @@ test "a yes and a no are both possible, and their chances add up to 1" (
   expect (yes.exp() + no.exp()).is_near(1.0, 1e-12)
 }
 
-test "settings that make no sense are refused by name" {
-  expect Outcomes(each(0.0, 1.0, -0.5, F64.nan())) fails InvalidSetting { name: "typical", .. }
-}
-
-test "a weight has to be positive and finite" {
-  weight = each(0.0, -1.0, F64.infinity(), F64.nan())
-  expect Outcomes(0.5, weight) fails InvalidSetting { name: "weight", .. }
-}
-
 test "a yes or a no is never wild, however surprising it is" {
   expected = Prediction { mean: each(1e-9, 1.0), variance: 1e-9 }
   expect not Outcomes().is_wild(each(true, false), expected, 2.0)

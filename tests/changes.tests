@@ -1,7 +1,7 @@
 // Runs whole detectors on noisy streams whose changes are known.
 
 import random
-import regime { Change, Counts, Detector, InvalidSetting, Measurements, Outcomes }
+import regime { Change, Counts, Detector, Measurements, Outcomes }
 import ./support/helpers { announced, poisson }
 
 // Every stream here changes at 100 and at 200.
@@ -48,19 +48,6 @@ test "a stream that's stuck at one value has no announcements" {
     .is_empty()
   expect announced(Detector.new(Counts(5.0), 200.0), List.filled(300, 0)).is_empty()
   expect announced(Detector.new(Outcomes(), 200.0), List.filled(300, true)).is_empty()
-}
-
-test "the settings for confirmation are checked" {
-  support = each(0.49, 1.0, F64.nan())
-  expect Detector.new(Outcomes(), 10.0, min_support: support) fails InvalidSetting {
-    name: "min_support",
-    ..,
-  }
-
-  expect Detector.new(Outcomes(), 10.0, confirmation_period: 0) fails InvalidSetting {
-    name: "confirmation_period",
-    ..,
-  }
 }
 
 test "a blatant change is announced if the period is as short as README.md advises" {

@@ -1,6 +1,6 @@
 // Worked examples of setting outliers aside.
 
-import regime { Change, Counts, Detector, InvalidSetting, InvalidValue, Outcomes, SetAside, Update }
+import regime { Change, Counts, Detector, InvalidValue, Outcomes, SetAside, Update }
 import ./support/blind { Blind }
 import ./support/helpers { calm, changes, feed, pairs, positions, sensor }
 
@@ -130,35 +130,6 @@ test "a model of your own has no wild values, unless it says which" {
   var detector = Detector.new(Blind {}, 100.0, outliers: SetAside {})
   feed(edit detector, [false, true, false, true])
   expect detector.waiting().is_empty() and detector.outlier_count() == 0
-}
-
-test "the limit has to be finite and at least 2" {
-  expect sensor(SetAside { limit: each(1.9, F64.infinity(), F64.nan()) }) fails InvalidSetting {
-    name: "limit",
-    ..,
-  }
-
-  _ = sensor(SetAside { limit: 2.0 })
-}
-
-test "the longest burst has to be at least 1, and less than the confirmation period" {
-  expect sensor(SetAside { longest_burst: each(0, 5) }) fails InvalidSetting {
-    name: "longest_burst",
-    ..,
-  }
-
-  _ = sensor(SetAside { longest_burst: each(1, 4) })
-  expect Detector.new(
-    Outcomes(),
-    100.0,
-    confirmation_period: 2,
-    outliers: SetAside {},
-  ) fails InvalidSetting { name: "longest_burst", .. }
-  _ = Detector.new(Outcomes(), 100.0, confirmation_period: each(1, 2))
-}
-
-test "the defaults are a limit of 4 and a longest burst of 2" {
-  expect SetAside {} == SetAside { limit: 4.0, longest_burst: 2 }
 }
 
 test "a copy of a detector decides for itself what becomes of the waiting values" {

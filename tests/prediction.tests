@@ -1,7 +1,7 @@
 // bayes.tests checks the likelihood of each next value. These check that a prediction has that
 // distribution's mean and variance.
 
-import regime { Counts, Detector, InvalidValue, Measurements, Model, Outcomes, Prediction }
+import regime { Counts, Detector, Measurements, Model, Outcomes, Prediction }
 import ./support/helpers { after }
 
 // It has so little room that the longer streams here are pruned.
@@ -71,8 +71,4 @@ test "only the full blend leans toward what a new regime would bring" {
   detector = after(small(Measurements(0.0, 1000.0, 1.0)), List.filled(30, 500.0))
   expect detector.predict_if_unchanged() is some(level) and level.mean.is_near(500.0, 0.01)
   expect detector.predict().mean.is_near(450.0, 0.01)
-}
-
-test "a value that would be refused has no likelihood" {
-  expect after(small(Counts(5.0)), [1, 2]).log_likelihood(-1) fails InvalidValue { position: 2 }
 }

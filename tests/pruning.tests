@@ -1,5 +1,5 @@
 import random
-import regime { Detector, InvalidSetting, Outcomes }
+import regime { Detector, Outcomes }
 import ./support/blind { Blind }
 import ./support/schedule { Few, Requests, due }
 
@@ -157,11 +157,4 @@ test "guesses at an old, blurred change don't crowd out the next one" {
   }
 
   expect detector.most_likely() is some(best) and (best.start - 6000).abs() <= 10
-}
-
-test "there has to be room for one hypothesis" {
-  expect Detector.new(Outcomes(), 10.0, each(0, -1)) fails InvalidSetting {
-    name: "max_hypotheses",
-    ..,
-  }
 }

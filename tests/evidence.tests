@@ -2,8 +2,8 @@
 
 import random
 import regime { Counts, Detector, Measurements, Model, Outcomes }
-import ./support/blind { Blind }
 import ./support/helpers { announced, poisson }
+import ./support/settings { Pick, Settings }
 
 test "a rare event that never happens isn't a change" {
   expect announced(Detector.new(Outcomes(0.01), 100.0), List.filled(5000, false)).size == 0
@@ -26,19 +26,6 @@ test "the evidence has to reach 100, as in the example in NOTES.md" {
   expect changes.map(change => change.start) == if noes == 199 { [199].list() } else { [] }
 }
 
-type Pick = Int where 0 <= it <= 3
-type Settings { gap: Pick, capacity: Pick, support: Pick, period: Pick }
-
-fn Settings.detector<M: Model>(self, take model: M) -> Detector<M> {
-  Detector.new(
-    model,
-    expected_gap: [1.01, 3.0, 10.0, 40.0][@gap],
-    max_hypotheses: [1, 2, 9, 40][@capacity],
-    min_support: [0.5, 0.6, 0.9, 0.99][@support],
-    confirmation_period: [1, 2, 5, 8][@period],
-  )
-}
-
 fn expect_no_change<M: Model>(settings: Settings, take model: M, value: M.Value) {
   expect announced(settings.detector(model), List.filled(200, value)).is_empty()
 }
@@ -54,10 +41,6 @@ test "values that are all the same are never a change" (
   expect_no_change(settings, Outcomes(guess, width), value % 2 == 1)
   expect_no_change(settings, Counts(guess, width), value * value)
   expect_no_change(settings, Measurements(guess, width, 1.0), F64(value * value))
-}
-
-test "a model of your own that learns nothing never announces a change" (settings: Settings) {
-  expect announced(settings.detector(Blind {}), List.filled_by(200, at => at >= 100)).is_empty()
 }
 
 // Each run is of one value. A start that's well inside a run is one that the values don't show.

@@ -1,7 +1,6 @@
 // Worked examples of setting outliers aside.
 
 import regime { Change, Counts, Detector, InvalidValue, Outcomes, SetAside, Update }
-import ./support/blind { Blind }
 import ./support/helpers { calm, changes, feed, pairs, positions, sensor }
 
 test "a burst of two is reported, and is no change" {
@@ -124,12 +123,6 @@ test "the first value is never wild" {
   var detector = sensor(SetAside {})
   detector.observe(1e9)
   expect detector.waiting().is_empty() and detector.most_likely()?.summary.mean == 1e9
-}
-
-test "a model of your own has no wild values, unless it says which" {
-  var detector = Detector.new(Blind {}, 100.0, outliers: SetAside {})
-  feed(edit detector, [false, true, false, true])
-  expect detector.waiting().is_empty() and detector.outlier_count() == 0
 }
 
 test "a copy of a detector decides for itself what becomes of the waiting values" {

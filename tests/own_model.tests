@@ -1,11 +1,15 @@
-// A model of your own can predict an infinite variance while a regime has few values.
+// Models of a user's own, which can do what the package's three never do.
 
 import regime { Detector, Model, Prediction, SetAside }
 import sim
 import tasks
-import ./support/helpers { after, changes, feed, pairs, repeated }
+import ./support/blind { Blind }
+import ./support/helpers { after, announced, changes, feed, pairs, repeated }
+import ./support/plain_outliers { OutlierSettings, Runs, compare, expand }
+import ./support/settings { Settings }
 
-// Exponential waiting times, with a gamma prior of this shape and a rate of 1.
+// Exponential waiting times, with a gamma prior of this shape and a rate of 1. It can predict an
+// infinite variance while a regime has few values.
 data Waits { shape: F64 }
 data WaitSummary { size: Size, total: F64 }
 
@@ -116,6 +120,44 @@ test "a model that predicts no NaN never gets one" (waits: List<u8>) {
       expect not next.mean.is_nan() and not next.variance.is_nan()
     }
   }
+}
+
+test "a model of your own that learns nothing never announces a change" (settings: Settings) {
+  expect announced(settings.detector(Blind {}), List.filled_by(200, at => at >= 100)).is_empty()
+}
+
+test "a model of your own has no wild values, unless it says which" {
+  var detector = Detector.new(Blind {}, 100.0, outliers: SetAside {})
+  feed(edit detector, [false, true, false, true])
+  expect detector.waiting().is_empty() and detector.outlier_count() == 0
+}
+
+// A model of a sensor that reads `dropout` when it fails, and whose values are otherwise ignored.
+data Flaky { dropout: Int }
+
+Flaky is Model {
+  Value = Int
+  Summary = Int
+
+  fn accepts(_value: Int) -> Bool { true }
+
+  fn is_wild(self, value: Int, _expected: Prediction, _limit: F64) -> Bool { value == @dropout }
+
+  spec fn summarizes(summary: Int, values: [Int]) -> Bool { summary == values.size }
+
+  fn empty_summary() -> Int { 0 }
+
+  fn extended(summary: Int, _value: Int) -> Int { summary + 1 }
+
+  fn log_likelihood(self, _summary: Int, _value: Int) -> F64 { 0.0 }
+
+  fn predict(self, _summary: Int) -> Prediction { Prediction { mean: 0.0, variance: 1.0 } }
+}
+
+test "a model of your own can say which values are wild" (settings: OutlierSettings, runs: Runs) {
+  compare(settings, Flaky { dropout: -1 }, expand(runs, [0, 1, 99, -1]), (value, _) => {
+    if value == -1 { F64.infinity() } else { 0.0 }
+  })
 }
 
 // A switch that stays put within a regime. Its summary is the regime's latest value.

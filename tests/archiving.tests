@@ -2,9 +2,9 @@
 
 import regime { Change, Counts, Detector, InvalidSetting, Outcomes, SetAside }
 import ./support/blind { Blind }
-import ./support/helpers { after, around, calm, changes, feed, pairs, positions, sensor, starts }
-
-const first_example = [20.1, 19.4, 20.6, 20.2, 19.8, 20.3, 26.2, 25.7, 26.5, 25.9, 26.1, 26.4]
+import ./support/helpers {
+  after, around, calm, changes, feed, first_example, pairs, positions, sensor, starts,
+}
 
 test "the loss is reported, the rest are rescaled, and the prediction follows" {
   var detector = Detector.new(Outcomes(), 2.0)
@@ -141,14 +141,4 @@ test "a change needs the second ratio only once a request has removed something"
   expect pruned.prune_before(2).is_near(0.00254, 5e-6)
   expect positions(changes(feed(edit pruned, readings[10..])))
     == [(40, 1, 41, 45), (47, 42, 85, 89)]
-}
-
-test "a request just after an odd reading shortens the relevant past" {
-  readings = around(20.0, 200) + [25.0] + calm
-  (asked_after, start, length) = each((201, 201, 40), (241, 0, 241))
-  var detector = after(sensor(), readings[..asked_after])
-  detector.prune_before(100)
-  feed(edit detector, readings[asked_after..])
-  expect detector.most_likely()?.start == start and detector.relevant_past() == length
-  expect detector.last_change is none
 }

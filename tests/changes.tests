@@ -49,12 +49,3 @@ test "a stream that's stuck at one value has no announcements" {
   expect announced(Detector.new(Counts(5.0), 200.0), List.filled(300, 0)).is_empty()
   expect announced(Detector.new(Outcomes(), 200.0), List.filled(300, true)).is_empty()
 }
-
-test "a blatant change is announced if the period is as short as README.md advises" {
-  gap = each(10.0, 100.0, 1000.0)
-  min_support = each(0.5, 0.9, 0.99, 0.999)
-  period = 1 + (gap * (1.0 - min_support)).floor().to_int_clamped(0, 1000)
-  var detector = Detector.new(Outcomes(), gap, 200, min_support, period)
-  for at in 0..220 + period { detector.observe(at >= 200) }
-  expect detector.last_change?.start == 200
-}

@@ -1,7 +1,7 @@
 // Wild values that keep coming are a change, even with ordinary values between them.
 
 import regime { Counts, Detector, Measurements, SetAside }
-import ./support/helpers { calm, changes, feed, repeated, sensor }
+import ./support/helpers { calm, changes, feed, recurring, repeated, sensor }
 
 test "every other reading going wild is one change" {
   var detector = sensor(SetAside {})
@@ -29,11 +29,6 @@ test "a sensor that reads whole numbers has its scatter taken in" {
 
 type Burst = Int where 1 <= it <= 19
 type Spacing = Int where 1 <= it <= 5
-
-// Returns this many wild values, and then this many ordinary ones, over and over.
-fn recurring(wild: Int, ordinary: Int, length: Size) -> List<F64> {
-  List.filled_by(length, at => if at % (wild + ordinary) < wild { 30.0 } else { calm[at % 2] })
-}
 
 fn patient_sensor(longest_burst: Int) -> Detector<Measurements> {
   model = Measurements(20.0, 10.0, 1.0)
@@ -77,13 +72,6 @@ test "glitches are set aside for ever if there are ten ordinary values for each"
   expect detector.outlier_count() == 8 * burst and changes(updates).is_empty()
 }
 
-test "the README's limit: one wild value in 10 is taken in at last, and one in 11 never is" {
-  ordinary = each(9, 10)
-  var detector = sensor(SetAside {}, max_hypotheses: 20)
-  feed(edit detector, calm + recurring(1, ordinary, 2200))
-  expect detector.outlier_count() == if ordinary == 9 { 91 } else { 200 }
-}
-
 test "a lone burst of the longest is set aside, however long that is" {
   model = Measurements(20.0, 10.0, 1.0)
   longest_burst = each(19, Int.max_value() - 1)
@@ -105,12 +93,6 @@ test "real changes don't use up the allowance" {
 
   feed(edit detector, [0.0, 0.0, 40.0])
   expect detector.outlier_count() == 2
-}
-
-test "the README's limit: a change whose values are partly ordinary can come in two stages" {
-  var detector = sensor(SetAside {})
-  updates = feed(edit detector, calm + repeated([18.0, 25.0], 200))
-  expect changes(updates).map(change => change.start) == [40, 63] and detector.outlier_count() == 11
 }
 
 test "a wild count is taken in at once when the allowance has run out" {

@@ -1,7 +1,7 @@
 // Worked examples of setting outliers aside.
 
 import regime { Change, Counts, Detector, InvalidValue, Outcomes, SetAside, Update }
-import ./support/helpers { calm, changes, feed, pairs, positions, sensor }
+import ./support/helpers { calm, changes, feed, pairs, sensor }
 
 test "a burst of two is reported, and is no change" {
   readings = calm + [0.0, 90.0] + calm[..10]
@@ -135,10 +135,4 @@ test "a copy of a detector decides for itself what becomes of the waiting values
   updates = feed(edit copied, [29.0, 31.0, 29.0])
   expect changes(updates) is [Change { start: 40, confirmed_at: 44, .. }]
   expect copied.outlier_count() == 0
-}
-
-test "a glitch in the first value is announced, even with outliers set aside" {
-  var detector = sensor(SetAside {})
-  expect positions(changes(feed(edit detector, [0.0] + calm))) == [(1, 1, 1, 5)]
-  expect detector.outlier_count() == 0
 }

@@ -12,6 +12,14 @@ pub fn around(level: F64, count: Size) -> List<F64> {
 
 pub const calm = around(20.0, 40)
 
+// The readings of README.md's first example.
+pub const first_example = [20.1, 19.4, 20.6, 20.2, 19.8, 20.3, 26.2, 25.7, 26.5, 25.9, 26.1, 26.4]
+
+// Returns this many wild values, and then this many ordinary ones, over and over.
+pub fn recurring(wild: Int, ordinary: Int, length: Size) -> List<F64> {
+  List.filled_by(length, at => if at % (wild + ordinary) < wild { 30.0 } else { calm[at % 2] })
+}
+
 pub fn repeated<Value: Plain>(values: [Value], times: Size) -> List<Value> {
   List.filled_by(values.size * times, at => values[at % values.size])
 }

@@ -1,7 +1,8 @@
+// Compares pruning, of a full set and on request, with a plain version that uses no summaries.
+
 import random
 import regime { Detector, Outcomes }
-import ./support/blind { Blind }
-import ./support/schedule { Few, Requests, due }
+import ../support/schedule { Few, Requests, due }
 
 type Capacity = Int where 1 <= it <= 9
 type Guess { start: Int, probability: F64 }
@@ -132,29 +133,4 @@ test "pruning agrees with the plain version on a longer stream, with more room" 
   requests: Requests? =
     each(none, Requests { interval: 20, kept: 20 }, Requests { interval: 7, kept: 2 })
   expect_plain_pruning(values, each(11, 12, 40), requests)
-}
-
-test "of two that are equally improbable, the later start is dropped" {
-  var detector = Detector.new(Blind {}, 2.0, max_hypotheses: 2)
-  for _ in 0..2 { detector.observe(true) }
-  expect detector.observe(true).discarded.is_near(0.25, 1e-15)
-  expect detector.hypotheses().map(each => each.start) == [0, 2]
-}
-
-test "with room for one, a tie keeps the earlier start" {
-  var detector = Detector.new(Blind {}, 2.0, max_hypotheses: 1)
-  for _ in 0..5 { detector.observe(true) }
-  expect detector.hypotheses().map(each => each.start) == [0]
-}
-
-// With these seeds, always pruning the least probable hypothesis misses the second change by
-// hundreds of values.
-test "guesses at an old, blurred change don't crowd out the next one" {
-  var rng = random.new(each(19, 118, 165))
-  var detector = Detector.new(Outcomes(), 100_000.0, max_hypotheses: 32)
-  for (chance, length) in [(0.05, 3000), (0.2, 3000), (0.9, 50)] {
-    for _ in 0..length { detector.observe(rng.chance(chance)) }
-  }
-
-  expect detector.most_likely() is some(best) and (best.start - 6000).abs() <= 10
 }

@@ -1,8 +1,36 @@
-// Some changes take hundreds of values to show. Until then their start is among the least probable,
-// and pruning mustn't make them impossible to find.
+// Which starts survive when the set of hypotheses is full.
 
 import random
 import regime { Counts, Detector, Measurements, Model, Outcomes }
+import ../support/blind { Blind }
+
+test "of two that are equally improbable, the later start is dropped" {
+  var detector = Detector.new(Blind {}, 2.0, max_hypotheses: 2)
+  for _ in 0..2 { detector.observe(true) }
+  expect detector.observe(true).discarded.is_near(0.25, 1e-15)
+  expect detector.hypotheses().map(each => each.start) == [0, 2]
+}
+
+test "with room for one, a tie keeps the earlier start" {
+  var detector = Detector.new(Blind {}, 2.0, max_hypotheses: 1)
+  for _ in 0..5 { detector.observe(true) }
+  expect detector.hypotheses().map(each => each.start) == [0]
+}
+
+// With these seeds, always pruning the least probable hypothesis misses the second change by
+// hundreds of values.
+test "guesses at an old, blurred change don't crowd out the next one" {
+  var rng = random.new(each(19, 118, 165))
+  var detector = Detector.new(Outcomes(), 100_000.0, max_hypotheses: 32)
+  for (chance, length) in [(0.05, 3000), (0.2, 3000), (0.9, 50)] {
+    for _ in 0..length { detector.observe(rng.chance(chance)) }
+  }
+
+  expect detector.most_likely() is some(best) and (best.start - 6000).abs() <= 10
+}
+
+// Some changes take hundreds of values to show. Until then their start is among the least probable,
+// and pruning mustn't make them impossible to find.
 
 test "a rare failure that stops is noticed, with the default settings" {
   // One value in 200 is a yes, and the last of them is number 19,900. With room for every

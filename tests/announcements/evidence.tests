@@ -2,8 +2,8 @@
 
 import random
 import regime { Counts, Detector, Measurements, Model, Outcomes }
-import ./support/helpers { announced, poisson }
-import ./support/settings { Pick, Settings }
+import ../support/helpers { announced, poisson }
+import ../support/settings { Pick, Settings }
 
 test "a rare event that never happens isn't a change" {
   expect announced(Detector.new(Outcomes(0.01), 100.0), List.filled(5000, false)).size == 0

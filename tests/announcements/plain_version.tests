@@ -3,7 +3,7 @@
 
 import random
 import regime { Change, Detector, Outcomes }
-import ./support/schedule { Requests, due }
+import ../support/schedule { Requests, due }
 
 // The chance that one regime has just these outcomes, if every chance of a yes is equally likely.
 fn chance_of(run: [Bool]) -> F64 {
@@ -15,24 +15,29 @@ fn chance_of(run: [Bool]) -> F64 {
 
 // The evidence for a start, as NOTES.md gives it. It uses whole runs of values, and no summary.
 // Once a request has removed anything, it's the lesser of two ratios.
-fn plain_evidence(values: [Bool], start: Int, last_change: Change?, was_cut: Bool) -> F64 {
+fn plain_evidence(
+  values: [Bool],
+  start: Int,
+  last_change: Change?,
+  needs_second_ratio: Bool,
+) -> F64 {
   ratio = plain_ratio(values, start, last_change?.start else 0, last_change)
-  if not was_cut { return ratio }
+  if not needs_second_ratio { return ratio }
   min(ratio, plain_ratio(values, start, last_change?.supported_since else 0, last_change))
 }
 
-fn plain_ratio(values: [Bool], start: Int, known: Int, last_change: Change?) -> F64 {
+fn plain_ratio(values: [Bool], start: Int, unchanged_since: Int, last_change: Change?) -> F64 {
   first = max(start, (last_change?.confirmed_at else -1) + 1)
   if_changed = chance_of(values[start..]) / chance_of(values[start..first])
-  if_changed / (chance_of(values[known..]) / chance_of(values[known..first]))
+  if_changed / (chance_of(values[unchanged_since..]) / chance_of(values[unchanged_since..first]))
 }
 
 // Each row holds the probability of every start after one value, with 0 for those that were pruned.
-// The first `uncut` values came before any request had removed a start.
+// The first `before_removal` values came before any request had removed a start.
 fn plain_changes(
   values: [Bool],
   rows: [List<F64>],
-  uncut: Int,
+  before_removal: Int,
   min_support: F64,
   period: Int,
 ) -> List<Change> {
@@ -43,7 +48,8 @@ fn plain_changes(
       best = row[..since + 1].find_max_by(chance => chance) else panic("a row isn't empty")
       if row[earliest..since + 1].sum() < min_support or best < earliest { return true }
       for start in max(earliest, best - period)..=best {
-        evidence = plain_evidence(values[..row.size], start, changes.last(), row.size > uncut)
+        evidence =
+          plain_evidence(values[..row.size], start, changes.last(), row.size > before_removal)
 
         // 22 yeses and 2 noes make exactly 100, which ln_gamma's rounding would put just under.
         if row[start] > 0.0 and evidence >= 100.0 - 1e-9 { return false }
@@ -83,7 +89,7 @@ fn expect_plain_changes(
   requests: Requests? = none,
 ) -> Int {
   var detector = Detector.new(Outcomes(), gap, capacity, min_support, period)
-  var rows = List<List<F64>>(), changes = List<Change>(), uncut = values.size
+  var rows = List<List<F64>>(), changes = List<Change>(), before_removal = values.size
   for at, value in values {
     if detector.observe(value).change is some(change) {
       expect change.confirmed_at == at
@@ -96,10 +102,10 @@ fn expect_plain_changes(
     position = due(requests, at + 1) else continue
     count = detector.hypotheses().size
     detector.prune_before(position)
-    if detector.hypotheses().size < count { uncut = min(uncut, at + 1) }
+    if detector.hypotheses().size < count { before_removal = min(before_removal, at + 1) }
   }
 
-  expect changes == plain_changes(values, rows, uncut, min_support, period)
+  expect changes == plain_changes(values, rows, before_removal, min_support, period)
   changes.size
 }
 

@@ -2,7 +2,7 @@
 
 import random
 import regime { Detector, Measurements, SetAside }
-import ./support/helpers { announced }
+import ../support/helpers { announced }
 
 fn glitchy(edit rng: random.Rng, level: F64, count: Size, chance: F64 = 0.01) -> List<F64> {
   List.filled_by(count, _ => if rng.chance(chance) { 0.0 } else { level + rng.normal() })

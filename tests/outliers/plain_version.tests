@@ -3,8 +3,8 @@
 
 import random
 import regime { Counts }
-import ./support/plain_outliers { OutlierSettings, Runs, compare, compare_readings, expand }
-import ./support/schedule { Few, Requests }
+import ../support/plain_outliers { OutlierSettings, Runs, compare, compare_readings, expand }
+import ../support/schedule { Few, Requests }
 
 test "measurements agree with the plain detector" (settings: OutlierSettings, runs: Runs) {
   compare_readings(settings, expand(runs, [20.0, 23.0, each(0.0, -1e50), F64.nan()]))

@@ -2,7 +2,7 @@
 
 import random
 import regime { Change, Counts, Detector, Measurements, Outcomes }
-import ./support/helpers { announced, poisson }
+import ../support/helpers { announced, poisson }
 
 // Every stream here changes at 100 and at 200.
 fn expect_both_changes(changes: [Change], tolerance: Int) {

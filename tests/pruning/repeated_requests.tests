@@ -3,8 +3,8 @@
 
 import random
 import regime { Detector, Measurements }
-import ./support/helpers { announced, calm, sensor, timeline }
-import ./support/schedule { Requests }
+import ../support/helpers { announced, calm, sensor, timeline }
+import ../support/schedule { Requests }
 
 fn calm_but_for(odd: F64, odd_at: Int, length: Size) -> List<F64> {
   List.filled_by(length, at => if at == odd_at { odd } else { calm[at % 2] })

@@ -2,7 +2,7 @@
 // enough support, though the detector's best guess is still the change that it has announced.
 
 import regime { Detector, Outcomes }
-import ./support/helpers { announced }
+import ../support/helpers { announced }
 
 // Returns the starts that are announced for 200 noes and then 200 yeses.
 fn announced_for_a_flip(gap: F64, min_support: F64, period: Int) -> List<Int> {

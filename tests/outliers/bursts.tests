@@ -1,7 +1,7 @@
-// Worked examples of setting outliers aside.
+// Worked examples of one burst of wild values, which waits, and is then set aside or taken in.
 
 import regime { Change, Counts, Detector, InvalidValue, Outcomes, SetAside, Update }
-import ./support/helpers { calm, changes, feed, pairs, sensor }
+import ../support/helpers { calm, changes, feed, pairs, sensor }
 
 test "a burst of two is reported, and is no change" {
   readings = calm + [0.0, 90.0] + calm[..10]

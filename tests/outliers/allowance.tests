@@ -1,7 +1,8 @@
-// Wild values that keep coming are a change, even with ordinary values between them.
+// Wild values that keep coming use up the allowance of outliers. They're then a change, even with
+// ordinary values between them.
 
 import regime { Counts, Detector, Measurements, SetAside }
-import ./support/helpers { calm, changes, feed, recurring, repeated, sensor }
+import ../support/helpers { calm, changes, feed, recurring, repeated, sensor }
 
 test "every other reading going wild is one change" {
   var detector = sensor(SetAside {})

@@ -1,8 +1,8 @@
-// Worked examples of pruning old starts on request.
+// Worked examples of what one request to prune does.
 
 import regime { Change, Counts, Detector, InvalidSetting, Outcomes, SetAside }
-import ./support/blind { Blind }
-import ./support/helpers {
+import ../support/blind { Blind }
+import ../support/helpers {
   after, around, calm, changes, feed, first_example, pairs, positions, sensor, starts,
 }
 

@@ -236,7 +236,7 @@ pub fn Detector.prune_before(edit self, position: Int) -> ignorable F64 fails In
     @hypotheses().size == old @hypotheses().size
   }
 
-  // It isn't an observation.
+  // It isn't an observation, and only makes a change need the second ratio if it removes something.
   claim @tracker.has_only_lost_starts(old @tracker)
   claim identical(@screen, old @screen) and identical(@last_change, old @last_change)
 

@@ -131,7 +131,7 @@ pub fn Beliefs.prune_before(edit self, position: Size) -> F64 {
 
   normalize(edit kept)
 
-  // Equal lists have equal sums, but without this step the search runs out before it finds that.
+  // The same goes for the total that's reported. Without this step, the claim's search runs out.
   prove identical(
     dropped.sum(each => each.probability()),
     too_early(@hypotheses, position, @hypotheses[best].start).sum(each => each.probability()),

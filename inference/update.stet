@@ -23,7 +23,7 @@ pub data Change {
   confirmed_at: Size,
 }
 
-// What one observation did. The default is for callers from before an update held any values.
+// What one observation did. `Value` has a default for callers that just write `Update`.
 pub data Update<Value: Plain = F64> {
   // The change that was confirmed, by this observation or one that waited for it. No other update
   // reports it.

@@ -33,7 +33,7 @@
 **Pruning**
 - The quarters that pruning spares count the hypothesis just added, and are rounded down. If more than a quarter would be bridges, the factor between their neighbors' lengths goes from 2 to 3, 4 and so on, until they fit. With `max_hypotheses` under 7 there are no bridges.
 - `prune_before` takes a position from 0 to `observed() - 1`. Any other, even a negative one, fails with an `InvalidSetting` named "position".
-- If the position is a waiting value's, every start is before it, so just the most probable remains. Waiting values that are later taken in get their hypotheses, even those before the position.
+- If the position is a waiting value's, every start is before it, so just the most probable remains.
 - `total_discarded` adds up a burst's losses one at a time, as a plain detector would. So it can differ by rounding from the sum of the updates' `discarded` and what `prune_before` reported.
 
 **Outliers**

@@ -1,10 +1,16 @@
 # regime
-How much of the recent past still describes the present? This Stet package does Bayesian online
-change-point detection. Give it measurements, counts or yes-or-no outcomes one at a time, and it
-keeps probabilities for when the current regime began, predicts the next value, and announces
-changes once they're confirmed.
+This Stet package tells you when a stream of values has changed, and how much of its recent past
+still describes the present. You might use it to watch a sensor's readings, the number of orders in
+each hour, or whether each job failed.
 
-Add it to your program with `stet add DIR local/regime`, where DIR is this folder.
+A *regime* is a stretch of the stream in which the values behave in the same way. You give a detector
+the values one at a time. It keeps a set of *hypotheses* about where the current regime began, each
+with a probability. From those it predicts the next value, and announces a change once it's confirmed.
+The method is called Bayesian online change-point detection.
+
+## Getting started
+Add the package to your program with `stet add DIR local/regime`, where DIR is this folder. Then choose
+a model of your values, say how many values you expect between changes, and call `observe` on each.
 
 ```stet
 import local/regime { Detector, Measurements }
@@ -29,12 +35,16 @@ changed at 6, confirmed at 10
 the last 6 readings describe the present
 next: about 26.1
 ```
-Positions count observations from 0. demo/main.stet finds the 1899 drop in the Nile's flow. Build and
-run it with `stet run demo/main.stet`.
+A value's *position* is its number in the stream, counting from 0. Here the level jumps at position 6,
+and the change is announced at position 10, once it has held for five readings.
 
-## Models
-A model's settings say what to expect of a regime before seeing it. Rough guesses will do, as long
-as they're in your data's units.
+For a larger example, run `stet run demo/main.stet`, which finds the 1899 drop in the Nile's flow.
+Before you rely on announcements for an alarm, read "Limits".
+
+## Choosing a model
+The package has models for measurements, counts and yes-or-no outcomes. A model's settings say what to
+expect of a regime before seeing it. Rough guesses will do, as long as they're in your data's units and
+cover the levels that you may see.
 
 | Model | Values | Within a regime | Settings |
 |-|-|-|-|
@@ -42,17 +52,11 @@ as they're in your data's units.
 | `Counts(typical, spread = typical)` | Int, 0 or more | Poisson | Mean counts are `typical` ± `spread` |
 | `Outcomes(typical = 0.5, weight = 2)` | Bool | A fixed chance of a yes | The chance is about `typical`, a guess that's worth `weight` observations |
 
-Values in a regime are taken to be independent. So a trend, a daily cycle or one wild outlier can be
-reported as a change. So can counts that scatter more than Poisson's do. For wild values, see
-"Setting outliers aside".
+If none of these fits your values, see "A model of your own".
 
-**A trend or extra scatter can also hide a change, however large.** If each value looks like another
-new regime, none holds for a confirmation period, and nothing is announced. `Counts(100.0)` raises no
-alarm when counts of 100 go to 300, 500, 300, 500 and so on. `relevant_past()` still falls, there to
-1, so watch that too. It helps to give such counts as measurements, which learn their scatter:
-`Measurements(100.0, 100.0, 10.0)` announces that surge on its sixth value.
+## Using a detector
+`Detector.new` takes a model and these settings. Only `expected_gap` is required.
 
-## The detector
 | Setting of `Detector.new` | Default | Meaning |
 |-|-|-|
 | `expected_gap` | | The average number of observations between changes |
@@ -61,10 +65,12 @@ alarm when counts of 100 go to 300, 500, 300, 500 and so on. `relevant_past()` s
 | `confirmation_period` | 5 | For how many observations in a row it has to hold that, and its evidence |
 | `outliers` | none | `SetAside {}` sets outliers aside, as described below |
 
+You can ask a detector for any of its answers at any time.
+
 | Call or field | What it gives |
 |-|-|
 | `observe(value)` | An update, with the `change` that this value confirmed, if any, the probability that pruning `discarded`, and any `outliers` that this value revealed |
-| `prune_before(position)` | Prunes the starts before that position, apart from the most probable, and gives the probability that they had. See "Pruning old starts" |
+| `prune_before(position)` | Prunes the starts before that position, apart from the most probable, and gives the probability that they had. See "Pruning" |
 | `most_likely()`, `likely_starts(count)`, `hypotheses()` | Hypotheses, each with a `start`, a `probability()` and a `summary` of the values since |
 | `chance_lasted(length)` | The probability that the regime has lasted at least that long |
 | `relevant_past(confidence = 0.9)` | How many of the latest values are in the regime, with that confidence |
@@ -76,94 +82,31 @@ alarm when counts of 100 go to 300, 500, 300, 500 and so on. `relevant_past()` s
 
 A bad setting fails with `InvalidSetting`, and a bad value, such as a NaN, with `InvalidValue`.
 
-**Changes.** A change's support is the probability of a range of starts, since neighboring ones
-share it. The range runs from just after the previous change's to the observation where it began
-to hold, and `change.start` is the best start in it. A change *holds* while it has `min_support`, its
-best start is more probable than every start before its range, and it has evidence.
+## When a change is announced
+A change is announced once it has *held* for `confirmation_period` values in a row. It holds while it
+has enough support, it has evidence, and its best start is more probable than every start before its
+range.
 
-**A brief regime can be announced after it's over, and its end may never be.** No detector can know at
-once that a regime has ended, so a change can go on holding for a few values more. Its end needs
-support and evidence of its own, and an announcement is never withdrawn. With `Counts(5.0)` and a gap
-of 100, seven tens among fives are announced two values after the last ten, and nothing follows.
+**Support** is the probability of a *range* of starts, since neighboring ones share it. The range runs
+from just after the previous change's range to the value where this change began to hold. The support
+has to be at least `min_support`.
 
-So don't wait for an announcement to clear an alarm. Compare `most_likely()`'s start with `last_change`:
-- If it's before the change's `start`, the change is no longer believed as it was announced. A few
-  values before is only a better date. Before `earliest_start`, the detector believes that the older
-  regime never ended. In that example it's back at 0 within 14 values of the last ten.
-- If it's after the change's `supported_since`, the detector believes that a newer regime has begun.
+**Evidence** is needed because probability can come from `expected_gap` alone. The values must be at
+least 100 times as likely with a new regime as they are if the last announced one goes on, or the
+first. That new regime can begin at the best start, or up to a `confirmation_period` before it.
+NOTES.md has the exact rule.
 
-A start that was pruned can't come back, so after `prune_before` the most likely one may stay where it
-is. The mean of `predict_if_unchanged()` still returns to the old level, though more slowly.
-
-**Evidence.** Probability can come from `expected_gap` alone, so the values have to show a change too.
-They must be at least 100 times as likely with a new regime as they are if the last announced one
-goes on, or the first. The new regime can begin at the best start, or up to a `confirmation_period`
-before it, which is how one wild value can be a change. NOTES.md has the exact rule.
-
-Noise can still reach 100, and a real change that never does isn't announced, however probable it is.
-That happens if it's slight, or if there are too few values before it to compare with. Only
-announcements need evidence. `most_likely`, `relevant_past` and the predictions go by probability,
-so for rare events they're best with a gap that's long enough to hold ten or more of them.
-
-**Some settings announce nothing.** A newer change is always possible, and takes support from the one
-that's waiting. So keep `confirmation_period` to at most 1 + `expected_gap` × (1 − `min_support`).
-Past that, even a blatant change may never be announced. With the default period, a run of noes and
-then yeses isn't announced at a gap of 100 and a support of 0.99, or at a gap of 10 and a support of
-0.9.
-
-**Noise is sometimes announced.** These are the false alarms in 100 expected gaps, in trials of a
-million steady values each, with the other settings at their defaults.
-
-| Model | Values | Gap of 100 | Gap of 1,000 |
-|-|-|-|-|
-| `Measurements(20.0, 10.0, 1.0)` | 20 ± 1 | 0.2 | 0.2 |
-| `Measurements(20.0, 1.0, 1.0)` | 20 ± 1 | 2.0 | 1.6 |
-| `Counts(5.0)` | A mean of 5 | 1.1 | 0.9 |
-| `Counts(0.5)` | A mean of 0.5 | 3.2 | 2.1 |
-| `Counts(0.05)` | A mean of 0.05 | 1.2 | 0.9 |
-| `Outcomes()` | 50% yeses | 3.4 | 2.3 |
-| `Outcomes(0.05, weight: 20.0)` | 5% yeses | 1.6 | 2.0 |
-| `Outcomes(0.01)` | 1% yeses | 0.5 | 1.7 |
-
-**Pruning.** Once the set is full, each value drops one hypothesis and rescales the others to add up
-to 1. It spares the newest quarter, and up to a quarter more that are *bridges*: their older neighbor
-is at least twice as long as their newer one. Those keep a start near any change whose evidence comes
-slowly, such as a rare failure that stops. Such a change is confirmed later than it would be without
-pruning, and with fewer than about 24 hypotheses it can be missed, however small `discarded` is.
-If `discarded` is often large, raise `max_hypotheses`.
-
-## Pruning old starts
-When you archive older records, tell the detector where your records now begin. After the first example:
-
-```stet
-discarded = detector.prune_before(6)  // About 1.98e-6. The starts 6 to 11 remain.
-```
-The hypotheses that start before the position are pruned, even bridges and the newest quarter, and the
-rest are rescaled to add up to 1. The result is the probability that the pruned ones had, and it's
-added to `total_discarded`. If there's nothing to prune, it's 0, and nothing changes.
-
-**The most probable hypothesis always stays,** even if its start is before the position. So if the
-current regime began among the archived records, that one start can still be listed, or announced.
-
-- The position counts every accepted value, and may be an outlier's or a waiting value's. One that no
-  value has yet fails with `InvalidSetting`.
-- It happens once. New hypotheses fill the freed places before a value prunes any more.
-- It isn't an observation. It announces nothing, and neither advances a confirmation period nor
-  restarts it. Each remaining start keeps its evidence, which is still weighed against the whole of the
-  last announced regime, or the first. A pruned start's evidence no longer counts toward a change.
-
-**A change can be dated wrongly, but isn't announced again for that.** If its true start was pruned, an
-earlier one can be announced, even one from long before. The announced regime then mixes old values
-with new, and a later start would seem to be another change. So once any request has removed anything,
-the values must also be 100 times as likely with a new regime as with one that began at the last
-change's `supported_since`. That lasts for good, even if you stop asking.
-
-The limit is that the values before `supported_since` can no longer show a second change. One that
-began by then isn't announced. A slight one that comes soon after, such as the end of a brief spell,
-has few values to be compared with, and can be announced late or never. A blatant one is on time.
+| Field of a `Change` | Meaning |
+|-|-|
+| `start` | The best start in the range, which is the most probable position of the new regime's first value |
+| `support` | The probability of the range when the change was confirmed |
+| `earliest_start` | The first position in the range |
+| `supported_since` | The position where the change began to hold, which is the last in the range |
+| `confirmed_at` | The position of the value that completed the confirmation period |
 
 ## Setting outliers aside
-A glitch looks just like the start of a real change. So a detector can be asked to wait and see.
+A glitch looks just like the start of a real change, and by default it can be announced as one. If your
+data has glitches, ask the detector to wait and see what follows a surprising value.
 
 ```stet
 import local/regime { Detector, Measurements, SetAside }
@@ -198,10 +141,8 @@ the last 6 readings describe the present
 | `longest_burst` | 2 | How many wild values in a row can be outliers. It's at least 1, and less than `confirmation_period` |
 
 For counts, a standard deviation under 1 is taken as 1, so that rare events aren't thrown away. The
-first value is never wild, and nor is a yes or a no. A model of your own has no wild values, unless
-you give it the optional member `is_wild`. Its variance may be infinite before a regime's first value.
-But if it's still infinite after one, so is the blend's, and no value is that far from the mean. With
-the setting on, a value takes about a quarter longer.
+first value is never wild, and nor is a yes or a no. With the setting on, a value takes about a quarter
+longer.
 
 A wild value *waits*, and affects no probability or prediction yet.
 - If a value that isn't wild comes next, the waiting ones are *outliers*, for good, and that update
@@ -214,30 +155,204 @@ A wild value *waits*, and affects no probability or prediction yet.
   ones between them. By default, that's after 11 outliers if every other value is wild.
 - A refused value changes nothing, so it neither ends a burst nor lengthens it.
 
-**Positions and lengths** count every accepted value, including outliers and waiting ones. That goes
-for `observed()`, `relevant_past` and `chance_lasted` too. The expected gap, the confirmation period,
-the evidence, pruning and the summaries count only values that were taken in, and so does a
-hypothesis's `index`, which is how many came before its `start`. A change is confirmed at the position
-of the value that completed its period, even if that value waited and a later update reports it.
+Positions and lengths count every accepted value, including outliers and waiting ones. That goes for
+`observed()`, `relevant_past` and `chance_lasted` too. The expected gap, the confirmation period, the
+evidence, pruning and the summaries count only values that were taken in, and so does a hypothesis's
+`index`, which is how many came before its `start`. A change is confirmed at the position of the value
+that completed its period, even if that value waited and a later update reports it.
 
-**Limits.**
-- A burst that's longer than `longest_burst` is taken in, so it can still be announced as a change. A
-  glitch that comes just before a real change's first wild values, or among them, is taken in with them.
-- A real change that's near the limit has some values that are wild and some that aren't. So it can
-  lose its first values as outliers, and be dated late.
-- The line between glitches and a change is one wild value in 11. If they're no more common than that,
-  they can be set aside for ever, even if they're real. Past it, the rarer they are, the longer it
-  takes. One in 6 is taken in within 60 × `longest_burst` values, and by default one in 10 loses 91
+## Pruning
+A detector's memory is bounded. Once it has `max_hypotheses`, each value drops one improbable
+hypothesis, and rescales the others to add up to 1. The update reports the probability that was
+`discarded`. If that's often large, raise `max_hypotheses`.
+
+This pruning spares the newest quarter of the hypotheses, and up to a quarter more that are *bridges*.
+A bridge's older neighbor is at least twice as long as its newer one. Bridges keep a start near any
+change whose evidence comes slowly, such as a rare failure that stops.
+
+You can also make a *request* to prune, as when you no longer keep your older records. After the first
+example, this tells the detector that your records now begin at position 6:
+
+```stet
+discarded = detector.prune_before(6)  // About 1.98e-6. The starts 6 to 11 remain.
+```
+The hypotheses that start before the position are pruned, even bridges and the newest quarter, but
+**the most probable hypothesis always stays.** The rest are rescaled to add up to 1. The result is the
+probability that the pruned ones had, and it's added to `total_discarded`. If there's nothing to prune,
+it's 0, and nothing changes.
+
+- The position counts every accepted value, and may be an outlier's or a waiting value's. One that no
+  value has yet fails with `InvalidSetting`.
+- A request acts once. New hypotheses fill the freed places before a value prunes any more.
+- A request isn't an observation. It announces nothing, and neither advances a confirmation period nor
+  restarts it. Each remaining start keeps its evidence, which is still weighed against the whole of the
+  last announced regime, or the first. A pruned start's evidence no longer counts toward a change.
+- Once any request has removed anything, a change needs a *second ratio*: the values must also be 100
+  times as likely with a new regime as with one that began at the last change's `supported_since`. That
+  keeps a change whose true start was pruned from being announced again. It lasts for good, even if you
+  stop asking.
+
+## A model of your own
+For any other kind of value, write a type that has the `Model` trait. It keeps a small *summary* of one
+regime's values, and says from that how likely the next value is. This one is for waiting times.
+
+```stet
+import local/regime { Detector, Model, Prediction }
+
+// Waits are exponential, with a gamma prior on each regime's rate.
+data Waits { shape: F64 }
+data WaitSummary { size: Size, total: F64 }
+
+Waits is Model {
+  Value = F64
+  Summary = WaitSummary
+
+  fn accepts(value: F64) -> Bool { 0.0 <= value <= 1e50 }
+
+  // Only proofs use this.
+  spec fn summarizes(summary: WaitSummary, values: [F64]) -> Bool { summary.size == values.size }
+
+  fn empty_summary() -> WaitSummary { WaitSummary { size: 0, total: 0.0 } }
+
+  fn extended(summary: WaitSummary, value: F64) -> WaitSummary {
+    WaitSummary { size: summary.size + 1, total: summary.total + value }
+  }
+
+  fn log_likelihood(self, summary: WaitSummary, value: F64) -> F64 {
+    a = @shape + F64(summary.size)
+    b = 1.0 + summary.total
+    (a / b).ln() - (a + 1.0) * (value / b).log1p()
+  }
+
+  fn predict(self, summary: WaitSummary) -> Prediction {
+    a = @shape + F64(summary.size)
+    mean = (1.0 + summary.total) / max(a - 1.0, 0.0)
+    Prediction { mean, variance: mean * mean * a / max(a - 2.0, 0.0) }
+  }
+}
+
+fn main() {
+  var detector = Detector.new(Waits { shape: 2.0 }, expected_gap: 100.0)
+  for wait in List.filled(30, 0.5) + List.filled(10, 8.0) {
+    if detector.observe(wait).change is some(change) {
+      Console.print("changed at {change.start}, confirmed at {change.confirmed_at}")
+    }
+  }
+}
+```
+```text
+changed at 30, confirmed at 34
+```
+A log likelihood has to be finite, but a prediction's mean or variance may be infinite. A model can also
+have two optional members. `is_wild` says which values are wild, and without it none is.
+`are_surely_equal` lets a detector be sure that values which are all the same aren't a change.
+models/model.stet describes every member.
+
+## Limits
+
+### False alarms
+- **Values in a regime are taken to be independent.** So a trend, a daily cycle or one wild outlier can
+  be announced as a change. So can counts that scatter more than Poisson's do.
+- **Noise is sometimes announced.** The table gives the false alarms in 100 expected gaps, in trials of
+  a million steady values each, with the other settings at their defaults.
+
+| Model | Values | Gap of 100 | Gap of 1,000 |
+|-|-|-|-|
+| `Measurements(20.0, 10.0, 1.0)` | 20 ± 1 | 0.2 | 0.2 |
+| `Measurements(20.0, 1.0, 1.0)` | 20 ± 1 | 2.0 | 1.6 |
+| `Counts(5.0)` | A mean of 5 | 1.1 | 0.9 |
+| `Counts(0.5)` | A mean of 0.5 | 3.2 | 2.1 |
+| `Counts(0.05)` | A mean of 0.05 | 1.2 | 0.9 |
+| `Outcomes()` | 50% yeses | 3.4 | 2.3 |
+| `Outcomes(0.05, weight: 20.0)` | 5% yeses | 1.6 | 2.0 |
+| `Outcomes(0.01)` | 1% yeses | 0.5 | 1.7 |
+
+### Changes that are found late, or never
+- **A change whose evidence never reaches 100 isn't announced,** however probable it is. That happens if
+  it's slight, or if there are too few values before it to compare with.
+- **Far from `typical`, changes are found very late.** `Measurements(20.0, 10.0, 1.0)` announces a step
+  from 20 to 25 on its sixth value. A step from 1,000 to 1,005 takes it over 1,600 values. So make
+  `spread` wide enough for every level that you may see.
+- **A trend or extra scatter can hide a change, however large.** If each value looks like another new
+  regime, none holds for a confirmation period. `Counts(100.0)` raises no alarm when counts of 100 go to
+  300, 500, 300, 500 and so on. `relevant_past()` still falls, there to 1, so watch that too. It helps
+  to give such counts as measurements, which learn their scatter: `Measurements(100.0, 100.0, 10.0)`
+  announces that surge on its sixth value.
+- **Some settings announce nothing.** A newer change is always possible, and takes support from the one
+  that's pending. So keep `confirmation_period` to at most 1 + `expected_gap` × (1 − `min_support`).
+  Past that, even a blatant change may never be announced. With the default period, a run of noes and
+  then yeses isn't announced at a gap of 100 and a support of 0.99, or at a gap of 10 and a support of
+  0.9.
+- **Pruning delays a change whose evidence comes slowly.** With fewer than about 24 hypotheses it can be
+  missed, however small `discarded` is.
+
+### Answers that can mislead
+- **Only announcements need evidence.** `most_likely`, `relevant_past` and the predictions go by
+  probability. So for rare events, they're best with a gap that's long enough to hold ten or more.
+- **A brief regime can be announced after it's over, and its end may never be.** No detector can know at
+  once that a regime has ended, so a change can go on holding for a few values more. Its end needs
+  support and evidence of its own, and an announcement is never withdrawn or corrected. With
+  `Counts(5.0)` and a gap of 100, seven tens among fives are announced two values after the last ten,
+  and nothing follows.
+
+So don't wait for an announcement to clear an alarm. Compare `most_likely()`'s start with `last_change`:
+- If it's before the change's `start`, the change is no longer believed as it was announced. A few
+  values before is only a better date. Before `earliest_start`, the detector believes that the older
+  regime never ended. In that example it's back at 0 within 14 values of the last ten.
+- If it's after the change's `supported_since`, the detector believes that a newer regime has begun.
+
+A start that was pruned can't come back, so after `prune_before` the most likely one may stay where it
+is. The mean of `predict_if_unchanged()` still returns to the old level, though more slowly.
+
+### With outliers set aside
+- **A glitch in the first value is still announced,** since the first value is never wild. If a sensor
+  reads 0 as it powers on, and then about 20, a change is announced with start 1.
+- **A burst that's longer than `longest_burst` is taken in,** so it can still be announced as a change.
+  A glitch that comes just before a real change's first wild values, or among them, is taken in with
+  them.
+- **A real change that's near the limit can be dated late.** Some of its values are wild and some
+  aren't, so it can lose its first values as outliers.
+- **The line between glitches and a change is one wild value in 11.** If they're no more common than
+  that, they can be set aside for ever, even if they're real. Past it, the rarer they are, the longer
+  it takes. One in 6 is taken in within 60 × `longest_burst` values, and by default one in 10 loses 91
   as outliers first. Such a change is dated after the values that it lost.
-- If the values between the wild ones have moved too, a change can be announced in two stages. When
+- **A change can be announced in two stages,** if the values between the wild ones have moved too. When
   20 ± 1 goes to 18, 25, 18, 25, the 18s are announced while the 25s are still outliers, and the 25s
   are announced once they're taken in.
-- Glitches that come at random bunch up. At one in 20 they're still set aside, but at one in 10 many
+- **Glitches that come at random bunch up.** At one in 20 they're still set aside, but at one in 10 many
   are taken in, and announced as changes. Once the allowance is 0, it takes 10 ordinary values for
   each one in the next burst before that can be set aside.
 
+### With requests to prune
+- **A start before the request's position can still be listed, or announced.** The most probable one
+  stays, however early it is. And a waiting value can become an announced start once it's taken in,
+  even if it's before the position.
+- **A change can be dated wrongly.** If its true start was pruned, an earlier one can be announced, even
+  one from long before.
+- **Frequent requests can hide a slow change.** In one trial, the chance of a yes switched between 5%
+  and 0. Keeping 100 records after every value found 23 of 99 changes, and never asking found them all.
+- **Frequent requests can also get noise after a change announced more often.** In trials of one step in
+  noisy measurements, keeping 50 records after every value raised the extra announcements by a third.
+- **A request just after an odd reading shortens the relevant past.** The true start may not be the most
+  probable at that moment, and then it's pruned. Give the first example's detector 200 readings around
+  20, a 25, `prune_before(100)` and 40 more around 20, and `relevant_past()` is 40. If the request
+  comes at the end instead, it's 241.
+- **The second ratio can hide a change that soon follows another.** The values before the last change's
+  `supported_since` can no longer show a second change, so one that began by then isn't announced. A
+  slight one that comes soon after, such as the end of a brief spell, has few values to be compared
+  with, and can be announced late or never. A blatant one is on time.
+
+### With a model of your own
+- **`observe` panics if your model finds the value impossible under any hypothesis,** even if another
+  finds it likely. A model of a switch that stays put within a regime panics on a no and then a yes. So
+  give every value that you accept some chance, however small.
+- **An infinite variance can keep any value from being wild.** It does no harm before a regime's first
+  value. But if it's still infinite after one, so is the blend's, and no value is that far from the mean.
+
 ## What's proved
-These hold for all three models, on any stream. "Where the proofs stop", below, applies to them all.
+The compiler proves the following for the package's three models, on any stream. In short, the detector
+keeps its records correctly, and follows its rules for pruning and announcing. That its probabilities
+and predictions are right is only tested. "Where the proofs stop", below, applies to every line here.
 
 **Values and settings.**
 - A setting is refused exactly when it's outside its range. Accepted settings stay as they were given.
@@ -268,7 +383,7 @@ In the rest, summaries, pruning, evidence and confirmation count only the values
   and adds that to `total_discarded`. If there are none, it reports 0 and changes no probability.
 - `prune_before` leaves alone the confirmation period, the last change, the number observed, the
   waiting values and the outliers. The next value can still drop a pending change, if its support or
-  evidence was pruned, or it lacks the further evidence that's then needed.
+  evidence was pruned, or it lacks the second ratio.
 - `prune_before` refuses a position exactly when no value has it, and then nothing changes.
 - No hypothesis is more than twice as long as the next newer one, and the newest has one value. The
   oldest is an exception once `prune_before` has removed anything. This is proved for the first
@@ -344,3 +459,18 @@ In the rest, summaries, pruning, evidence and confirmation count only the values
 - That a confidence for `relevant_past` is more than 0 and at most 1.
 
 A call that breaks either of these panics.
+
+## Working on the package
+| Where | What's there |
+|-|-|
+| regime.stet | The public calls, and their claims |
+| inference/screen.stet | Whether a value is taken in, waits or is an outlier |
+| inference/tracker.stet | How a value that's taken in updates the beliefs, the evidence and the confirmer |
+| inference/update.stet | What a caller is told, and what the code means by a position, an index and a place |
+| models/ | The `Model` trait, and the three models |
+| proved.stet | Calls that get the generic code proved for each of those models |
+| regime.tests, tests/ | The tests of the settings, and the others by subject. Their shared helpers are in tests/support/ |
+| test/ | Three scripts that each run a million values |
+
+NOTES.md has the rules that must always hold. To check a change, run `stet prove --thorough`, and then
+`stet test --thorough --scripts`.

@@ -1,10 +1,13 @@
 // README.md's examples, and then the cases that it gives under "Limits".
 
+import random
 import regime { Change, Counts, Detector, Measurements, Outcomes, SetAside }
 import ./support/helpers {
-  after, around, calm, changes, feed, first_example, positions, recurring, repeated, sensor, starts,
+  after, announced, around, calm, changes, feed, first_example, positions, recurring, repeated,
+  sensor, starts, timeline,
 }
 import ./support/schedule { Requests }
+import ./support/waits { Waits }
 
 test "the first example in README.md gives the answers that it shows" {
   model = Measurements(typical: 20.0, spread: 10.0, noise: 1.0)
@@ -43,6 +46,11 @@ test "the example of a request to prune gives the answer that it shows" {
   var detector = after(sensor(), first_example)
   expect detector.prune_before(6).is_near(1.98e-6, 5e-9)
     and starts(detector) == [6, 7, 8, 9, 10, 11]
+}
+
+test "the example of a model of your own gives the answer that it shows" {
+  detector = Detector.new(Waits { shape: 2.0 }, expected_gap: 100.0)
+  expect timeline(announced(detector, List.filled(30, 0.5) + List.filled(10, 8.0))) == [(30, 34)]
 }
 
 test "counts that surge and keep moving are only announced as measurements" {
@@ -91,6 +99,16 @@ test "a blatant change is announced if the period is as short as README.md advis
   var detector = Detector.new(Outcomes(), gap, 200, min_support, period)
   for at in 0..220 + period { detector.observe(at >= 200) }
   expect detector.last_change?.start == 200
+}
+
+// The stream is a fifth as long as that of README.md's trial, so it has 19 changes.
+test "frequent requests can hide a slow change" {
+  var rng = random.new(2)
+  values = List.filled_by(20_000, at => rng.chance(if at / 1000 % 2 == 0 { 0.05 } else { 0.0 }))
+  requests: Requests? = each(none, Requests { kept: 100 })
+  found = announced(Detector.new(Outcomes(0.05), 1000.0), values, requests)
+  regimes = Set.of(found.map(change => change.confirmed_at / 1000).filter(number => number > 0))
+  expect if requests is none { regimes.size == 19 } else { regimes.size <= 9 }
 }
 
 test "a request just after an odd reading shortens the relevant past" {

@@ -99,6 +99,12 @@ pub fn Beliefs.observe(edit self, value: M.Value, position: Size, log_likelihood
 
   // Without this step, it takes a long search to prove that the starts stay in order.
   prove every i in 0..hypotheses.size, j in 0..i { hypotheses[j].start < hypotheses[i].start }
+
+  // They cover every length now, and `prune` keeps that so. This saves a long search too.
+  prove if has_room_to_cover(@capacity, @taken + 1) {
+    covers_every_length(hypotheses, Int(@was_pruned_on_request), @taken + 1)
+  }
+
   discarded = prune(edit hypotheses, @capacity)
   @hypotheses = hypotheses
   @taken += 1

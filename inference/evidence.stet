@@ -144,7 +144,7 @@ pub spec fn Evidence.is_for(self, hypotheses: [Hypothesis<M.Summary>]) -> Bool {
 }
 
 // `kept` has the tallies' starts and then `index`, apart from one that may have been pruned.
-spec fn Evidence.lacks_one_at_most(self, index: Int, kept: [Hypothesis<M.Summary>]) -> Bool {
+pub spec fn Evidence.lacks_one_at_most(self, index: Int, kept: [Hypothesis<M.Summary>]) -> Bool {
   any gone in 0..=@tallies.size + 1 {
     kept.size == @tallies.size + Int(gone > @tallies.size) and every at, each in kept {
       source = if at < gone { at } else { at + 1 }

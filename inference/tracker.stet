@@ -85,11 +85,19 @@ pub fn Tracker.take_in(
   log_likelihoods = @beliefs.log_likelihoods(next.value)
   discarded = @beliefs.observe(next.value, next.position, log_likelihoods)
   total_discarded += discarded
+
+  // The tallies can follow the hypotheses, since pruning took one at most. This step and the next
+  // save a long search, which a program that imports the package would have to make too.
+  prove @evidence.lacks_one_at_most(index, @beliefs.hypotheses)
   @evidence =
     @evidence.extended(@beliefs.model, next.value, index, log_likelihoods, @beliefs.hypotheses)
 
   (confirmed, since_support) = @confirmer.observe(guesses(@beliefs, @evidence), next)
     else return Update { discarded }
+
+  // The change had evidence, so the values last varied inside the run that it had to beat.
+  prove @evidence.varied_index > (old self).unchanged_since()
+    and varies_at<M>(@beliefs.history, @evidence.varied_index)
 
   since_start = Run.announced(confirmed.start_index, @beliefs)
   change = Change {

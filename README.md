@@ -351,8 +351,9 @@ is. The mean of `predict_if_unchanged()` still returns to the old level, though 
 
 ## What's proved
 The compiler proves the following for the package's three models, on any stream. In short, the detector
-keeps its records correctly, and follows its rules for pruning and announcing. That its probabilities
-and predictions are right is only tested. "Where the proofs stop", below, applies to every line here.
+keeps its records correctly, and follows its rules for pruning and announcing. That its probabilities,
+evidence and predictions are right is only tested. "Where the proofs stop", below, applies to every
+line here.
 
 **Values and settings.**
 - A setting is refused exactly when it's outside its range. Accepted settings stay as they were given.
@@ -447,7 +448,7 @@ In the rest, summaries, pruning, evidence and confirmation count only the values
   `predict_if_unchanged` owes nothing to a new regime is tried with a model of a user's own.
 - That the running mean and squared deviations stay close to the exact ones.
 - That `change.start` is the earlier of two equal starts.
-- The defaults, and the examples above.
+- The defaults, and the examples above. The figures from trials in "Limits" were only measured.
 - That a change whose evidence comes slowly is noticed, and that a blatant one is announced if the
   period is as short as advised.
 - That one real change gives one announcement. That's statistical, and is tried on noisy streams of
@@ -456,6 +457,7 @@ In the rest, summaries, pruning, evidence and confirmation count only the values
 
 ## What's checked on every call
 - That each hypothesis's log probability stays finite, which is also tested at the ends of every range.
+  This is the check that fails when a model of your own finds a value impossible.
 - That a confidence for `relevant_past` is more than 0 and at most 1.
 
 A call that breaks either of these panics.
